@@ -1,0 +1,118 @@
+// The outline of tubes. A Family can only be made by `Family.of`, so none ever breaks the claims
+// below, whether it comes from an edit, a suggestion or a saved file.
+import ./units { Concentration, Volume }
+
+pub const max_tubes = 200
+
+// The stock is always the first tube.
+pub const stock: Size = 0
+
+pub type TubeId = Int where 1 <= it <= 1_000_000_000
+
+pub data Tube {
+  key id: TubeId,
+  name: Text,
+  concentration: Concentration,
+  // What the experiment takes. It's zero for a tube that's only there to make others from.
+  own_use: Volume = 0,
+  // The least to make, however little is needed. Making more gives a transfer that's measurable.
+  at_least: Volume = 0,
+  // What can't be drawn from the bottom, if it isn't what's usual for the tube's vessel.
+  remainder: Volume? = none,
+  // How far the tube is indented.
+  depth: Size = 0,
+}
+
+// `parents[i]` is the position of the tube that `tubes[i]` is made from. The stock's is its own.
+pub type Family { pub readonly tubes: List<Tube>, pub readonly parents: List<Size> }
+  claim 1 <= @tubes.size <= max_tubes and @parents.size == @tubes.size and @parents[stock] == stock
+  claim every i in 1..@tubes.size { is_indented_under(@tubes, i, @parents[i]) }
+  // No tube is stronger than its parent.
+  claim every i in 1..@tubes.size { @tubes[i].concentration <= @tubes[@parents[i]].concentration }
+
+// A tube's parent is the nearest one above it that's indented less, and it's one level less.
+spec fn is_indented_under(tubes: [Tube], child: Int, parent: Int) -> Bool {
+  0 <= parent < child < tubes.size
+    and tubes[parent].depth + 1 == tubes[child].depth
+    and every between in parent + 1..child { tubes[between].depth >= tubes[child].depth }
+}
+
+pub type Refusal =
+  | stronger_than_parent(child: Tube, parent: Tube)
+  | too_many_tubes
+  | not_an_outline
+  | made_from_itself
+  | stock_is_fixed
+
+pub fn Family.of(take tubes: List<Tube>) -> Family {
+  claim if succeeds { result.tubes == old tubes }
+
+  if tubes.size > max_tubes { fail Refusal.too_many_tubes }
+  if tubes.is_empty() or tubes[stock].depth != 0 { fail Refusal.not_an_outline }
+  if Set.of(tubes.map(tube => tube.id)).size != tubes.size { fail Refusal.not_an_outline }
+
+  var parents: List<Size> = [stock]
+  for i in 1..tubes.size {
+    parent = tubes[..i].find_last_where(above => above.depth < tubes[i].depth)
+      else fail Refusal.not_an_outline
+    if tubes[parent].depth + 1 != tubes[i].depth { fail Refusal.not_an_outline }
+    if tubes[i].concentration > tubes[parent].concentration {
+      fail Refusal.stronger_than_parent(tubes[i], tubes[parent])
+    }
+
+    parents.push(parent)
+  }
+
+  Family { tubes, parents }
+}
+
+// A family is saved as its tubes, and checked again when it's loaded.
+pub Family is StandIn {
+  fn stand_in(self) -> List<Tube> { @tubes }
+
+  fn from_stand_in(take tubes: List<Tube>) -> Family? {
+    Family.of(tubes) catch _ { return none }
+  }
+}
+
+pub fn Family.position_of(self, id: Int) -> Size? { @tubes.find_where(tube => tube.id == id) }
+
+pub fn Family.parent_of(self, at: Size) -> read Tube { @tubes[@parents[at]] }
+
+// The positions of the tubes that are made straight from this one.
+pub fn Family.children_of(self, at: Size) -> List<Size> {
+  var children = List<Size>()
+  for i in at + 1..@end_of_branch(at) {
+    if @parents[i] == at { children.push(i) }
+  }
+
+  children
+}
+
+// A branch is a tube and all that descends from it. This is the position just past its end.
+pub fn Family.end_of_branch(self, at: Size) -> Size {
+  for i in at + 1..@tubes.size {
+    if @tubes[i].depth <= @tubes[at].depth { return i }
+  }
+
+  @tubes.size
+}
+
+// The positions of the tubes that this one could be made from.
+pub fn Family.possible_parents(self, at: Size) -> List<Size> {
+  end = @end_of_branch(at)
+  var found = List<Size>()
+  for i, tube in @tubes {
+    if not at <= i < end and tube.concentration >= @tubes[at].concentration { found.push(i) }
+  }
+
+  found
+}
+
+// The lowest id that no tube has.
+pub fn Family.unused_id(self) -> TubeId {
+  used = Set.of(@tubes.map(tube => tube.id))
+  var id: TubeId = 1
+  while used.has(id) { id += 1 }
+  id
+}
