@@ -1,0 +1,155 @@
+// Works from the last tube back to the stock, to find how much of each to make.
+import ./family { Family, Tube, stock }
+import ./kit { Vessel }
+import ./rounding
+import ./units { Concentration, nanoliter }
+
+// What goes into a tube: `transfer` comes from its parent, and `diluent` makes up the rest.
+pub data Mix { transfer: Int, diluent: Int }
+
+pub data Recipe {
+  // The volume to make. For the stock, it's the volume to have ready.
+  make: Int,
+  mix: Mix,
+  for_children: Int,
+  remainder: Int,
+  // It's none if no vessel is large enough.
+  vessel: Vessel?,
+}
+
+// The rule for one tube, in terms of what's poured in and what's drawn out.
+pub spec fn holds_enough(recipe: Recipe, tube: Tube, drawn_by_children: Int) -> Bool {
+  recipe.for_children == drawn_by_children
+    and recipe.remainder >= 0
+    and (tube.remainder is none or tube.remainder == recipe.remainder)
+    and recipe.make >= tube.own_use + drawn_by_children + recipe.remainder
+    and recipe.mix.transfer + recipe.mix.diluent >= recipe.make
+}
+
+// What the tubes from `first` on take out of the one at `parent`.
+pub spec fn drawn_from(parent: Int, first: Int, family: Family, recipes: [Recipe]) -> Int {
+  range_list(first, recipes.size)
+    .sum(i => if family.parents[i] == parent { recipes[i].mix.transfer } else { 0 })
+}
+
+// Returns a recipe for each tube, in the outline's order.
+pub fn work_back(family: Family, vessels: [Vessel]) -> List<Recipe> {
+  claim result.size == family.tubes.size
+
+  // Every tube holds enough for its own use, all its children and its unusable remainder.
+  claim every i, tube in family.tubes {
+    holds_enough(result[i], tube, drawn_from(i, 1, family, result))
+  }
+
+  claim every i in 1..result.size {
+    is_true_to_label(
+      result[i].mix,
+      family.tubes[i].concentration,
+      family.parent_of(i).concentration,
+    )
+  }
+
+  count = family.tubes.size
+  var recipes = List.filled(count, empty_recipe)
+  var drawn = List.filled(count, 0)
+  for i in reverse 1..count {
+    invariant every k in 0..count { drawn[k] == drawn_from(k, i, family, recipes) }
+
+    // A tube's children all come after it, so its own recipe is final once it's been reached.
+    invariant every k in i..count { holds_enough(recipes[k], family.tubes[k], drawn[k]) }
+
+    spec before = recipes
+    spec drawn_before = drawn
+    prove family.parents[i] < i
+    recipes[i] = recipe_for(family.tubes[i], family.parent_of(i).concentration, drawn[i], vessels)
+    drawn[family.parents[i]] += recipes[i].mix.transfer
+    prove every k in i..count { drawn[k] == drawn_before[k] }
+    prove holds_enough(recipes[i], family.tubes[i], drawn[i])
+    prove every k in i + 1..count { holds_enough(recipes[k], family.tubes[k], drawn[k]) }
+    prove every k in 0..count {
+      drawn_from(k, i + 1, family, recipes) == drawn_from(k, i + 1, family, before)
+    }
+  }
+
+  spec without_stock = recipes
+  recipes[stock] = stock_recipe(family.tubes[stock], drawn[stock], vessels)
+  prove every k in 0..count {
+    drawn_from(k, 1, family, recipes) == drawn_from(k, 1, family, without_stock)
+  }
+
+  recipes
+}
+
+const empty_recipe = Recipe {
+  make: 0,
+  mix: Mix { transfer: 0, diluent: 0 },
+  for_children: 0,
+  remainder: 0,
+  vessel: none,
+}
+
+fn recipe_for(tube: Tube, source: Concentration, for_children: Int, vessels: [Vessel]) -> Recipe {
+  require tube.concentration <= source and for_children >= 0
+  claim holds_enough(result, tube, for_children) and result.mix.transfer >= 0
+  claim is_true_to_label(result.mix, tube.concentration, source)
+
+  (vessel, remainder) = choose_vessel(tube, for_children, vessels)
+  make = volume_to_make(tube, for_children, remainder)
+  Recipe { make, mix: mix_for(make, tube.concentration, source), for_children, remainder, vessel }
+}
+
+// The stock is already made, so it's taken as it is.
+fn stock_recipe(tube: Tube, for_children: Int, vessels: [Vessel]) -> Recipe {
+  require for_children >= 0
+  claim holds_enough(result, tube, for_children)
+
+  (vessel, remainder) = choose_vessel(tube, for_children, vessels)
+  make = tube.own_use + for_children + remainder
+  Recipe { make, mix: Mix { transfer: make, diluent: 0 }, for_children, remainder, vessel }
+}
+
+fn volume_to_make(tube: Tube, for_children: Int, remainder: Int) -> Int {
+  require for_children >= 0 and remainder >= 0
+
+  max(tube.at_least, rounding.tidy_up(tube.own_use + for_children + remainder))
+}
+
+// Returns the smallest vessel that's large enough, and what will be left in the bottom. A larger
+// vessel usually keeps more, so each is tried with its own remainder.
+fn choose_vessel(tube: Tube, for_children: Int, vessels: [Vessel]) -> (Vessel?, Int) {
+  require for_children >= 0
+  claim result.1 >= 0 and (tube.remainder is none or tube.remainder == result.1)
+  claim if result.0 is some(vessel) { result.1 == (tube.remainder else vessel.remainder) }
+
+  smallest = vessels
+    .filter(
+      it => volume_to_make(tube, for_children, tube.remainder else it.remainder) <= it.capacity
+    )
+    .min_by(it => it.capacity)
+  if smallest is some(vessel) { return (vessel, tube.remainder else vessel.remainder) }
+
+  (none, tube.remainder else vessels.map(it => it.remainder).max() else 0)
+}
+
+// Rounding to the pipettes' dials leaves a tube within 1% of the concentration on its label. That
+// can't be said of a transfer under a nanoliter, which no pipette may measure.
+pub spec fn is_true_to_label(mix: Mix, label: Int, source: Int) -> Bool {
+  dye = mix.transfer * source
+  wanted = (mix.transfer + mix.diluent) * label
+  mix.transfer >= 0
+    and mix.diluent >= 0
+    and (mix.transfer < nanoliter or 99 * wanted <= 100 * dye <= 101 * wanted)
+}
+
+fn mix_for(make: Int, wanted: Concentration, source: Concentration) -> Mix {
+  require make >= 0 and wanted <= source
+  claim result.transfer + result.diluent >= make
+  claim is_true_to_label(result, wanted, source)
+
+  // A transfer is never rounded away, which would hide it from being flagged.
+  claim make == 0 or result.transfer > 0
+
+  exact = Int(i128(make) * wanted / source)
+  transfer = min(max(rounding.dial_nearest(exact), 1), make)
+  Mix { transfer, diluent: rounding.dial_up(make - transfer) }
+}

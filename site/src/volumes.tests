@@ -1,0 +1,63 @@
+import ./helpers { family_from, tubes_from, volume }
+import ./kit { usual_kit }
+import ./units { volume_text }
+
+fn summary(recipe: Recipe) -> Text {
+  [recipe.make, recipe.mix.transfer, recipe.mix.diluent].map(volume_text).join(", ")
+}
+
+fn recipes_for(lines: [Str]) -> List<Recipe> { work_back(family_from(lines), usual_kit().vessels) }
+
+test "a parent holds its own use, every child's transfer and its remainder" {
+  recipes = recipes_for([
+    "S, 1 mM",
+    "  A, 100 uM, 300",
+    "    B, 50 uM, 980",
+    "      C, 5 uM, 180",
+    "    D, 25 uM, 380",
+  ])
+
+  // C is 180 + 20, B is 980 + 20 + 20 rounded up, D is 380 + 20 and A is 300 + 550 + 100 + 20.
+  expect recipes.map(summary) == [
+    "117 µL, 117 µL, 0 µL",
+    "970 µL, 97 µL, 873 µL",
+    "1.1 mL, 550 µL, 550 µL",
+    "200 µL, 20 µL, 180 µL",
+    "400 µL, 100 µL, 300 µL",
+  ]
+}
+
+test "both volumes can be set on a dial" {
+  recipes = recipes_for(["S, 3 mM", "  A, 1 mM, 140", "  B, 7 uM, 4 mL", "  C, 3 mM, 100"])
+  expect recipes[1..].map(summary)
+    == ["160 µL, 53.3 µL, 106.7 µL", "4.1 mL, 9.57 µL, 4.1 mL", "120 µL, 120 µL, 0 µL"]
+}
+
+test "a tube that outgrows its vessel gets the next one's remainder" {
+  recipes = recipes_for(["S, 1 mM", "  A, 1 uM, 1480", "  B, 1 uM, 1481", "  C, 1 uM, 246 mL"])
+  expect recipes[1..].map(it => it.vessel?.name else "none")
+    == ["1.5 mL microtube", "5 mL tube", "none"]
+  expect recipes[1..].map(it => volume_text(it.remainder)) == ["20 µL", "50 µL", "5 mL"]
+}
+
+test "a tube can have its own remainder, and a least volume" {
+  var tubes = tubes_from(["S, 1 mM", "  A, 100 uM, 100", "  B, 100 uM, 100"])
+  tubes[1].remainder = volume("300")
+  tubes[2].at_least = volume("2 mL")
+  recipes = work_back(Family.of(tubes), usual_kit().vessels)
+  expect recipes[1..].map(summary) == ["400 µL, 40 µL, 360 µL", "2 mL, 200 µL, 1.8 mL"]
+}
+
+test "the steepest dilution still has a transfer" {
+  expect summary(recipes_for(["S, 10 M", "  A, 1 fM, 80"])[1]) == "100 µL, 1 pL, 100 µL"
+}
+
+test "the longest chain of the largest tubes doesn't overflow" {
+  var tubes = tubes_from(List.filled(200, "A, 10 M, 10 L"))
+  for i, edit tube in tubes {
+    tube.depth = i
+    tube.remainder = tube.own_use
+  }
+
+  expect work_back(Family.of(tubes), [])[0].make >= 400 * volume("10 L")
+}
