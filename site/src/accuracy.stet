@@ -1,0 +1,47 @@
+// How far a tube's real concentration may be from its label, given the pipettes' tolerances. All
+// figures are shares of the label, and take the stock to be exact.
+import ./kit { Measure }
+import ./volumes { Mix }
+
+// `spread` adds independent errors in quadrature. `lowest` and `highest` are what the tube holds if
+// every measurement on the way to it is off by its whole tolerance, in the same direction.
+pub type Accuracy { spread: F64, lowest: F64, highest: F64 }
+
+pub const exact = Accuracy { spread: 0.0, lowest: 1.0, highest: 1.0 }
+
+pub fn Accuracy.worst(self) -> F64 { max(@highest - 1.0, 1.0 - @lowest) }
+
+pub fn Accuracy.likely(self) -> F64 { min(@spread, @worst()) }
+
+// The accuracy of a tube that's made from this one, and is meant to be `share` as strong. It's none
+// if either volume can't be measured.
+pub fn Accuracy.after(
+  self,
+  mix: Mix,
+  transfer: Measure,
+  diluent: Measure,
+  share: F64,
+) -> Accuracy? {
+  (dye_error, diluent_error) = (try transfer.error(), try diluent.error())
+  (dye, rest) = (F64(mix.transfer), F64(mix.diluent))
+
+  // A little too much or too little of an undiluted liquid is still the same liquid.
+  if mix.diluent == 0 and share == 1.0 { return self }
+
+  // The less diluent there is, the less that an error in either volume changes the strength.
+  total = dye + rest
+  measuring = (rest * dye_error / dye).hypot(diluent_error) / total
+  rounding = dye / total / share - 1.0
+  Accuracy {
+    spread: @spread.hypot(measuring).hypot(rounding),
+    lowest: @lowest * strength(dye - dye_error, rest + diluent_error) / share,
+    highest: @highest * strength(dye + dye_error, rest - diluent_error) / share,
+  }
+}
+
+fn strength(dye: F64, rest: F64) -> F64 {
+  if dye <= 0.0 { 0.0 } else { dye / (dye + max(rest, 0.0)) }
+}
+
+// Writes a share such as 0.0123 as "±1.2%".
+pub fn error_text(share: F64) -> Text { "±{(share * 100.0).to_fixed(1)}%" }

@@ -1,0 +1,105 @@
+// Turns a plan into steps at the bench. The outline, the map and the bench list all show these.
+import ./accuracy { Accuracy }
+import ./family { Tube, stock }
+import ./kit { Kit, Measure }
+import ./plan { Plan }
+import ./volumes { Recipe, drawn_from, holds_enough, is_true_to_label }
+
+pub type Flag = transfer_out_of_range | diluent_out_of_range | no_vessel | imprecise | stock_short
+
+pub data Step {
+  tube: Tube,
+  // The position of the step that makes its parent. The stock's is its own.
+  source: Size,
+  recipe: Recipe,
+  transfer: Measure = :nothing,
+  diluent: Measure = :nothing,
+  // It's none if this tube, or one that it descends from, can't be measured.
+  accuracy: Accuracy?,
+  flags: List<Flag>,
+}
+
+spec fn is_out_of_range(volume: Int, kit: Kit) -> Bool {
+  volume > 0 and every pipette in kit.pipettes { volume < pipette.least or volume > pipette.most }
+}
+
+spec fn is_flagged_rightly(step: Step, kit: Kit) -> Bool {
+  step.flags.has(:transfer_out_of_range) == is_out_of_range(step.recipe.mix.transfer, kit)
+    and step.flags.has(:diluent_out_of_range) == is_out_of_range(step.recipe.mix.diluent, kit)
+}
+
+// Returns a step for each tube, in the order to make them, which is also the outline's.
+pub fn steps_for(plan: Plan) -> List<Step> {
+  spec family = plan.family
+  spec recipes_shown = result.map(step => step.recipe)
+  claim result.size == family.tubes.size
+  claim every i, step in result {
+    step.tube == family.tubes[i] and step.source == family.parents[i]
+  }
+
+  // The bench list makes parents before children.
+  claim every i in 1..result.size { result[i].source < i }
+
+  // A volume is flagged if it's outside every pipette's range, and only then.
+  claim every i in 1..result.size { is_flagged_rightly(result[i], plan.kit) }
+
+  // Nobody runs out partway through, and no tube is mixed to the wrong strength.
+  claim every i, step in result {
+    holds_enough(step.recipe, step.tube, drawn_from(i, 1, family, recipes_shown))
+  }
+
+  claim every i in 1..result.size {
+    is_true_to_label(
+      result[i].recipe.mix,
+      result[i].tube.concentration,
+      result[result[i].source].tube.concentration,
+    )
+  }
+
+  recipes = volumes.work_back(plan.family, plan.kit.vessels)
+  var steps: List<Step> = [stock_step(plan, recipes[stock])]
+  for i in 1..recipes.size {
+    source = plan.family.parents[i]
+    steps.push(next_step(plan.family.tubes[i], recipes[i], source, steps[source], plan.kit))
+  }
+
+  steps
+}
+
+fn stock_step(plan: Plan, recipe: Recipe) -> Step {
+  is_short = plan.stock_on_hand is some(on_hand) and on_hand < recipe.make
+  Step {
+    tube: plan.family.tubes[stock],
+    source: stock,
+    recipe,
+    accuracy: accuracy.exact,
+    flags: if is_short { [:stock_short] } else { [] },
+  }
+}
+
+fn next_step(tube: Tube, recipe: Recipe, source: Size, parent: Step, kit: Kit) -> Step {
+  claim result.tube == tube and result.recipe == recipe and result.source == source
+  claim is_flagged_rightly(result, kit)
+
+  transfer = kit.measure(recipe.mix.transfer)
+  diluent = kit.measure(recipe.mix.diluent)
+  share = F64(tube.concentration) / F64(parent.tube.concentration)
+  reached = parent.accuracy?.after(recipe.mix, transfer, diluent, share)
+
+  var flags = List<Flag>()
+  if transfer is :in_fills(_, _) | :unmeasurable { flags.push(:transfer_out_of_range) }
+  if diluent is :in_fills(_, _) | :unmeasurable { flags.push(:diluent_out_of_range) }
+  if recipe.vessel is none { flags.push(:no_vessel) }
+  if reached is some(it) and it.likely() * 100.0 > F64(kit.error_limit) { flags.push(:imprecise) }
+
+  Step { tube, source, recipe, transfer, diluent, accuracy: reached, flags }
+}
+
+pub fn total_diluent(steps: [Step]) -> Int { steps.sum(step => step.recipe.mix.diluent) }
+
+// The largest likely error of any tube, or none if one of them can't be measured.
+pub fn largest_error(steps: [Step]) -> F64? {
+  var largest = 0.0
+  for step in steps { largest = max(largest, (try step.accuracy).likely()) }
+  largest
+}

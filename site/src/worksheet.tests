@@ -1,0 +1,77 @@
+import ./helpers { Sprout, grow, plan_from, volume }
+
+fn flags_of(plan: Plan) -> List<List<Flag>> { steps_for(plan).map(step => step.flags) }
+
+fn errors_of(step: Step) -> Text {
+  known = step.accuracy else return "unknown"
+  "{(known.likely() * 100.0).to_fixed(2)} {(known.worst() * 100.0).to_fixed(2)}"
+}
+
+test "each kind of trouble is flagged, on the tube that has it" {
+  plan = plan_from([
+    "S, 1 mM",
+    "  Fine, 100 uM, 180",
+    "  Tiny transfer, 1 uM, 180",
+    "  Tiny diluent, 999 uM, 180",
+    "  Large transfer, 900 uM, 40 mL",
+    "  Huge, 1 uM, 1 L",
+    "  Rough, 10 uM, 180",
+  ])
+  expect flags_of(plan) == [
+    [],
+    [],
+    [:transfer_out_of_range],
+    [:diluent_out_of_range],
+    [:transfer_out_of_range],
+    [:diluent_out_of_range, :no_vessel],
+    [:imprecise],
+  ]
+}
+
+test "the stock is short only if there's less than is drawn, with its remainder" {
+  plan = plan_from(["S, 1 mM, 5", "  A, 100 uM, 180"])
+  expect flags_of(Plan { ..plan, stock_on_hand: volume("45") })[0] == []
+  expect flags_of(Plan { ..plan, stock_on_hand: volume("45") - 1 })[0] == [:stock_short]
+}
+
+test "error builds up along a chain" {
+  // A is 100 ± 1.6 µL into 900 ± 8, and B is 20 ± 0.2 into 180 ± 1.6. So A's is 0.9 times the
+  // hypotenuse of 1.6% and 0.89%, and at worst A has 101.6 parts in 993.6.
+  steps =
+    steps_for(plan_from(["S, 1 mM", "  A, 100 uM, 960", "    B, 10 uM, 160", "      C, 10 uM"]))
+  expect steps.map(errors_of) == ["0.00 0.00", "1.65 2.25", "2.04 4.01", "2.04 4.01"]
+  expect total_diluent(steps) == volume("1080")
+  expect largest_error(steps)?.to_fixed(4) == "0.0204"
+}
+
+test "no error is claimed for a tube that descends from one that can't be measured" {
+  steps = steps_for(plan_from(["S, 1 mM", "  A, 1 nM, 900", "    B, 0.1 nM, 180"]))
+  expect steps.map(errors_of) == ["0.00 0.00", "unknown", "unknown"]
+  expect largest_error(steps) is none
+}
+
+test "following the list never runs a tube dry, or leaves it outside its worst error" (
+  sprouts: List<Sprout>,
+  slips: [i8; 26],
+) {
+  steps = steps_for(grow(sprouts))
+  var held = [steps[0].recipe.make] + List.filled(steps.size - 1, 0)
+  var strengths = [F64(steps[0].tube.concentration)] + List.filled(steps.size - 1, 0.0)
+  for i in 1..steps.size {
+    step = steps[i]
+    held[step.source] -= step.recipe.mix.transfer
+    expect held[step.source] >= 0
+    held[i] = step.recipe.mix.transfer + step.recipe.mix.diluent
+
+    // Each measurement is off by some share of its pipette's tolerance.
+    known = step.accuracy else continue
+    dye = F64(step.recipe.mix.transfer)
+      + (step.transfer.error() else 0.0) * F64(slips[2 * i]) / 128.0
+    rest =
+      F64(step.recipe.mix.diluent) + (step.diluent.error() else 0.0) * F64(slips[2 * i + 1]) / 128.0
+    strengths[i] = strengths[step.source] * dye / (dye + rest)
+    expect (strengths[i] / F64(step.tube.concentration) - 1.0).abs() <= known.worst() + 1e-12
+  }
+
+  for i, step in steps { expect held[i] >= step.tube.own_use + step.recipe.remainder }
+}
