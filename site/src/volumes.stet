@@ -104,7 +104,7 @@ fn stock_recipe(tube: Tube, for_children: Int, vessels: [Vessel]) -> Recipe {
   claim holds_enough(result, tube, for_children)
 
   (vessel, remainder) = choose_vessel(tube, for_children, vessels)
-  make = tube.own_use + for_children + remainder
+  make = rounding.dial_up(tube.own_use + for_children + remainder)
   Recipe { make, mix: Mix { transfer: make, diluent: 0 }, for_children, remainder, vessel }
 }
 

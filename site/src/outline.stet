@@ -1,0 +1,95 @@
+// The outline, where each tube is indented under the one that it's made from.
+import icons { Icon }
+import extra/tree_view
+import extra/tree_view/movable
+import extra/viewers/trees
+import widgets/toasts
+import ./dye { Swatch }
+import ./edits
+import ./family { Family, stock }
+import ./store
+import ./units { volume_text }
+import ./wording
+import ./worksheet { Step }
+
+fn tree_of(steps: [Step]) -> trees.Tree {
+  trees.from_records(
+    steps,
+    step => trees.Item { id: "{step.tube.id}", label: step.tube.name, starts_open: true },
+    step => if step.tube.depth == 0 { none } else { "{steps[step.source].tube.id}" },
+  )
+}
+
+fn position_of(row_id: Str?) -> Size? { store.plan.family.position_of(try (try row_id).to_int()) }
+
+fn apply_move(move: movable.Move) {
+  at = position_of(move.id) else return
+  parent = position_of(move.parent)
+    else return toasts.show(wording.refusal_text(:not_an_outline, store.plan), kind: :warning)
+  family = edits.move(
+    store.plan.family,
+    at,
+    parent,
+    before: position_of(move.before),
+  ) catch refusal {
+    return toasts.show(wording.refusal_text(refusal, store.plan), kind: :warning)
+  }
+
+  store.commit_family(family)
+}
+
+pub view Outline() {
+  live content = tree_of(store.steps)
+  live tree = tree_view.tree(
+    @content,
+    selected: "{store.steps[store.selected].tube.id}",
+    selects_branches: true,
+    on.select: store.select(value.to_int() else return),
+  )
+
+  <div class="outline">
+    <div class="outline-head" aria-hidden="true">
+      <span class="name">"Tube"</span>
+      <span class="figure">"Strength"</span>
+      <span class="figure optional">"Needed"</span>
+      <span class="figure">"Make"</span>
+      <span class="figure optional">"Transfer"</span>
+      <span class="figure optional">"Error"</span>
+    </div>
+    <movable.Movable tree={@tree} label="Tubes" into_leaves on.move={apply_move(value)}>
+      view text(row) {
+        if position_of(row.id) is some(at) { <TubeLine at={at} step={store.steps[at]}/> }
+      }
+    </movable.Movable>
+  </div>
+}
+
+view TubeLine(at: Size, step: Step) {
+  <span class="tube-line">
+    <Swatch family={store.plan.family} at={at}/>
+    <span class="name">
+      <span class="label">{step.tube.name}</span>
+      for flag in step.flags key flag {
+        <span
+          class="badge flag"
+          class.danger={flag != :imprecise}
+          class.warning={flag == :imprecise}
+        >
+          <Icon name={icons.triangle_alert}/>
+          <span>{wording.flag_label(flag, step, store.plan.kit)}</span>
+        </span>
+      }
+    </span>
+    <span class="figure strength">{store.plan.strength_text(step.tube.concentration)}</span>
+    <span class="figure optional needed">
+      if step.tube.own_use > 0 { {volume_text(step.tube.own_use)} }
+    </span>
+    <span class="figure make">{volume_text(step.recipe.make)}</span>
+    <span class="figure optional transfer" class.danger={step.flags.has(:transfer_out_of_range)}>
+      if at != stock { {volume_text(step.recipe.mix.transfer)} }
+    </span>
+    <span class="figure optional error">
+      if at != stock { {wording.likely_text(step)} }
+    </span>
+  </span>
+}

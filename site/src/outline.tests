@@ -1,0 +1,58 @@
+import test_tabs { BrowserTab, css, open_tab, role }
+import ./page_helpers { column, open_lines, outline_of, tube_row }
+
+with test_tabs
+
+fn open_sample() -> BrowserTab {
+  open_lines(["Dye, 1 mM", "  Ann, 100 uM, 960", "    Bo, 10 uM, 160", "  Cy, 1 uM, 180"])
+}
+
+test "the outline shows what to make of each tube" {
+  tab = open_sample()
+  expect outline_of(tab) == "Dye .Ann ..Bo .Cy"
+  expect column(tab, "strength") == ["1 mM", "100 µM", "10 µM", "1 µM"]
+  expect column(tab, "needed") == ["", "960 µL", "160 µL", "180 µL"]
+  expect column(tab, "make") == ["120.2 µL", "1 mL", "180 µL", "200 µL"]
+  expect column(tab, "transfer") == ["", "100 µL", "18 µL", "0.2 µL"]
+  expect column(tab, "error") == ["", "±1.6%", "±2.1%", "unknown"]
+  expect column(tab, "name") == ["Dye", "Ann", "Bo", "Cy Transfer too small"]
+}
+
+test "dragging a tube onto another makes it from that one, until it's undone" {
+  tab = open_sample()
+  tab.drag(tube_row("Cy"), tube_row("Bo"))
+  expect outline_of(tab) == "Dye .Ann ..Bo ...Cy"
+  expect column(tab, "make") == ["120 µL", "1 mL", "200 µL", "200 µL"]
+  expect tab.count(css(".flag")) == 0
+
+  tab.click("Undo")
+  expect outline_of(tab) == "Dye .Ann ..Bo .Cy" and tab.is_disabled("Undo")
+  tab.click("Redo")
+  tab.reload()
+  expect outline_of(tab) == "Dye .Ann ..Bo ...Cy"
+}
+
+test "a tube can't be dragged under a weaker one" {
+  tab = open_sample()
+  tab.drag(tube_row("Bo"), tube_row("Cy"))
+  expect tab.is_visible("Bo (10 µM) would be stronger than its parent, Cy (1 µM).")
+  expect outline_of(tab) == "Dye .Ann ..Bo .Cy"
+}
+
+test "the keys move a tube, but not out from under the stock" {
+  tab = open_sample()
+  tab.click(tube_row("Bo"))
+  tab.press("alt+shift+left")
+  expect outline_of(tab) == "Dye .Ann .Bo .Cy"
+  tab.press("alt+shift+left")
+  expect tab.is_visible("Every tube has to descend from the stock.")
+  expect outline_of(tab) == "Dye .Ann .Bo .Cy"
+}
+
+test "another tab's change shows here, and can't be undone from here" {
+  tab = open_sample()
+  tab.drag(tube_row("Cy"), tube_row("Bo"))
+  other = open_tab("/")
+  other.drag(tube_row("Cy"), tube_row("Ann"))
+  expect outline_of(tab) == "Dye .Ann ..Bo ..Cy" and tab.is_disabled("Undo")
+}

@@ -1,0 +1,43 @@
+// The plan that's open, which is saved in the browser at every change.
+import storage
+import extra/undo
+import ./example
+import ./family { Family, stock }
+import ./plan { Plan }
+import ./worksheet
+
+var history = undo.History<Plan>.new(max_steps: 200)
+
+// Undo would otherwise erase what another tab has done.
+live saved = storage.slot("plan", example.example_plan(), on.outside_change: @history.clear())
+
+var selected_id: Int? = none
+
+pub live plan = @saved.value
+pub live steps = worksheet.steps_for(@plan)
+pub live can_undo = @history.can_undo()
+pub live can_redo = @history.can_redo()
+
+// The position of the selected tube. It's the stock if that tube has gone.
+pub live selected = @plan.family.position_of(@selected_id else 0) else stock
+
+pub fn select(id: Int) { @selected_id = id }
+
+// Replaces the plan, as one step that can be undone.
+pub fn commit(next: Plan) {
+  if next == @plan { return }
+  @history.record(@plan)
+  @saved.set(next)
+}
+
+pub fn commit_family(family: Family) { commit(Plan { ..@plan, family }) }
+
+pub fn undo_change() {
+  var earlier = copy @plan
+  if @history.undo(edit earlier) { @saved.set(earlier) }
+}
+
+pub fn redo_change() {
+  var later = copy @plan
+  if @history.redo(edit later) { @saved.set(later) }
+}

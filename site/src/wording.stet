@@ -1,0 +1,75 @@
+// The sentences that the page uses for flags and refusals.
+import ./accuracy { error_text }
+import ./family { Refusal, max_tubes }
+import ./kit { Kit, Measure }
+import ./plan { Plan }
+import ./units { volume_text }
+import ./worksheet { Flag, Step }
+
+pub fn refusal_text(refusal: Refusal, plan: Plan) -> Text {
+  match refusal {
+    :stronger_than_parent(child, parent) => {
+      strong = "{child.name} ({plan.strength_text(child.concentration)})"
+      weak = "{parent.name} ({plan.strength_text(parent.concentration)})"
+      "{strong} would be stronger than its parent, {weak}."
+    }
+    :too_many_tubes => "A plan can have {max_tubes} tubes at most."
+    :not_an_outline => "Every tube has to descend from the stock."
+    :made_from_itself => "A tube can't be made from itself."
+    :stock_is_fixed => "The stock stays at the top."
+  }
+}
+
+// A few words, for a badge.
+pub fn flag_label(flag: Flag, step: Step, kit: Kit) -> Text {
+  match flag {
+    :transfer_out_of_range => "Transfer {misfit(step.recipe.mix.transfer, kit).label}"
+    :diluent_out_of_range => "Diluent {misfit(step.recipe.mix.diluent, kit).label}"
+    :no_vessel => "No vessel fits"
+    :imprecise => "Imprecise"
+    :stock_short => "Not enough stock"
+  }
+}
+
+pub fn flag_sentence(flag: Flag, step: Step, plan: Plan) -> Text {
+  recipe = step.recipe
+  match flag {
+    :transfer_out_of_range => out_of_range(
+      "The transfer of {volume_text(recipe.mix.transfer)}",
+      misfit(recipe.mix.transfer, plan.kit),
+      step.transfer,
+    )
+    :diluent_out_of_range => out_of_range(
+      "The {volume_text(recipe.mix.diluent)} of {plan.diluent}",
+      misfit(recipe.mix.diluent, plan.kit),
+      step.diluent,
+    )
+    :no_vessel => "None of your vessels holds {volume_text(recipe.make)}."
+    :imprecise => "The likely error is {likely_text(step)}, and your limit is ±{percent_text(plan.kit.error_limit)}%."
+    :stock_short =>
+      "You need {volume_text(recipe.make)}, and have {volume_text(plan.stock_on_hand else 0)}."
+  }
+}
+
+table Misfit | label: Str     | reason: Str {
+  below      | "too small"    | "is too small for any of your pipettes"
+  above      | "too large"    | "is too large for any of your pipettes"
+  between    | "out of range" | "isn't in any of your pipettes' ranges"
+}
+
+fn misfit(volume: Int, kit: Kit) -> Misfit {
+  if kit.pipettes.is_empty() { return :between }
+  if kit.pipettes.all(it => volume < it.least) { return :below }
+  if kit.pipettes.all(it => volume > it.most) { :above } else { :between }
+}
+
+fn out_of_range(subject: Str, how: Misfit, measure: Measure) -> Text {
+  :in_fills(pipette, count) = measure else return "{subject} {how.reason}."
+  "{subject} {how.reason}. It would take {count} equal fills of the {pipette.name}."
+}
+
+pub fn likely_text(step: Step) -> Text {
+  step.accuracy.map(it => error_text(it.likely())) else "unknown"
+}
+
+pub fn percent_text(percent: kit.Percent) -> Text { units.decimal_text(percent.units, 2) }
