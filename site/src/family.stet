@@ -116,3 +116,11 @@ pub fn Family.unused_id(self) -> TubeId {
   while used.has(id) { id += 1 }
   id
 }
+
+// The first of "Tube 1", "Tube 2" and so on that no tube is called.
+pub fn Family.unused_name(self, stem: Str) -> Text {
+  used = Set.of(@tubes.map(tube => tube.name))
+  var number = 1
+  while used.has("{stem} {number}") { number += 1 }
+  "{stem} {number}"
+}

@@ -141,7 +141,7 @@ pub spec fn is_true_to_label(mix: Mix, label: Int, source: Int) -> Bool {
     and (mix.transfer < nanoliter or 99 * wanted <= 100 * dye <= 101 * wanted)
 }
 
-fn mix_for(make: Int, wanted: Concentration, source: Concentration) -> Mix {
+pub fn mix_for(make: Int, wanted: Concentration, source: Concentration) -> Mix {
   require make >= 0 and wanted <= source
   claim result.transfer + result.diluent >= make
   claim is_true_to_label(result, wanted, source)

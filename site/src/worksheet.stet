@@ -95,6 +95,24 @@ fn next_step(tube: Tube, recipe: Recipe, source: Size, parent: Step, kit: Kit) -
   Step { tube, source, recipe, transfer, diluent, accuracy: reached, flags }
 }
 
+// What a step would be if the same volume were made from another tube. It's a quick guess, which
+// leaves out that the new parent would have to be larger.
+pub fn Step.if_made_from(self, source: Size, steps: [Step], kit: Kit) -> Step {
+  mix = volumes.mix_for(@recipe.make, @tube.concentration, steps[source].tube.concentration)
+  next_step(@tube, Recipe { ..@recipe, mix }, source, steps[source], kit)
+}
+
+// Any other flag counts for more than being imprecise.
+pub fn Step.severity(self) -> Int {
+  @flags.sum(flag => if flag == :imprecise { 1 } else { 2 })
+}
+
+// Of two ways to make a tube, the one with the lower rank is better.
+pub fn Step.rank(self) -> (Int, Int) {
+  parts_per_million = @accuracy.map(it => (it.likely() * 1e6).to_int_clamped())
+  (@severity(), parts_per_million else Int.max_value())
+}
+
 pub fn total_diluent(steps: [Step]) -> Int { steps.sum(step => step.recipe.mix.diluent) }
 
 // The largest likely error of any tube, or none if one of them can't be measured.

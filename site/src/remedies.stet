@@ -1,0 +1,95 @@
+// Tries each proposed change on the whole plan, and offers only those that help and do no harm.
+import ./family { Family, stock }
+import ./plan { Plan }
+import ./proposals { Change }
+import ./worksheet { Step }
+
+// `family` is the outline after the change, and `outcome` is the flagged tube's step in it.
+pub data Remedy { change: Change, family: Family, outcome: Step }
+
+// The best remedy of each kind. Those that cure the most come first, and then the least work.
+pub fn remedies_for(plan: Plan, steps: [Step], at: Size) -> List<Remedy> {
+  if at == stock or steps[at].flags.is_empty() { return [] }
+
+  [better_parent(plan, steps, at), larger_volume(plan, steps, at), extra_tubes(plan, steps, at)]
+    .filter_map(found => found)
+    .sorted_by(remedy => remedy.outcome.severity())
+}
+
+pub fn better_parent(plan: Plan, steps: [Step], at: Size) -> Remedy? {
+  helpful(proposals.new_parents(plan, steps, at), plan, steps, at).min_by(it => it.outcome.rank())
+}
+
+fn larger_volume(plan: Plan, steps: [Step], at: Size) -> Remedy? {
+  helpful(proposals.larger_volumes(steps[at], plan.kit), plan, steps, at)
+    .min_by(it => it.outcome.severity())
+}
+
+// A longer chain is only chosen if it cures more.
+fn extra_tubes(plan: Plan, steps: [Step], at: Size) -> Remedy? {
+  var best: Remedy? = none
+  for length in 1..=proposals.longest_chain {
+    found = helpful(proposals.chains(plan, steps, at, length), plan, steps, at)
+        .min_by(it => it.outcome.rank())
+      else continue
+    if found.outcome.flags.is_empty() { return found }
+    if found.outcome.severity() < (best?.outcome.severity() else Int.max_value()) { best = found }
+  }
+
+  best
+}
+
+fn helpful(changes: [Change], plan: Plan, steps: [Step], at: Size) -> List<Remedy> {
+  changes.filter_map(change => try_change(change, plan, steps, at))
+}
+
+fn try_change(change: Change, plan: Plan, before: [Step], at: Size) -> Remedy? {
+  // The outline refuses a change that would give it too many tubes.
+  family = change.apply(plan.family, at) catch _ { return none }
+  after = worksheet.steps_for(Plan { ..plan, family })
+  outcome = after[try family.position_of(before[at].tube.id)]
+  if outcome.severity() >= before[at].severity() or does_harm(before, after) { return none }
+
+  Remedy { change, family, outcome }
+}
+
+fn does_harm(before: [Step], after: [Step]) -> Bool {
+  var positions = Map<Int, Size>()
+  for i, step in before { positions[step.tube.id] = i }
+
+  after.any(step => match positions.get(step.tube.id) {
+    some(was) => is_worse(step, before[was])
+    none => step.accuracy is none or step.flags.any(flag => flag != :imprecise)
+  })
+}
+
+// A tube whose error was unknown is no worse for turning out to be imprecise.
+fn is_worse(step: Step, was: Step) -> Bool {
+  if was.accuracy is none {
+    return step.flags.any(it => it != :imprecise and not was.flags.has(it))
+  }
+
+  step.accuracy is none or step.flags.any(flag => not was.flags.has(flag))
+}
+
+// Applies the best remedy to each flagged tube. It goes from strong to weak, so that a weak tube
+// can share the intermediates that were added for a stronger one.
+pub fn fix_all(plan: Plan) -> Family {
+  var fixed = copy plan
+  var steps = worksheet.steps_for(fixed)
+  for tube in plan.family.tubes.sorted_by(tube => -tube.concentration) {
+    at = fixed.family.position_of(tube.id) else panic("a remedy removes no tube")
+    remedy = first_remedy(fixed, steps, at) else continue
+    fixed.family = remedy.family
+    steps = worksheet.steps_for(fixed)
+  }
+
+  fixed.family
+}
+
+// The first of `remedies_for`, without the slower searches if a better parent cures everything.
+fn first_remedy(plan: Plan, steps: [Step], at: Size) -> Remedy? {
+  if at == stock or steps[at].flags.is_empty() { return none }
+  if better_parent(plan, steps, at) is some(it) and it.outcome.flags.is_empty() { return it }
+  remedies_for(plan, steps, at).first()
+}
