@@ -54,3 +54,20 @@ main { max-width: 88rem; margin: 0 auto; padding: 1.25rem 1.5rem 3rem }
   font-weight: 700;
   print-color-adjust: exact;
 }
+
+/* The planner */
+
+.planner {
+  display: grid;
+  grid-template-columns: minmax(0, 1fr) 24rem;
+  align-items: start;
+  gap: 1.25rem;
+}
+
+.field-grid { display: grid; grid-template-columns: repeat(2, minmax(0, 1fr)); gap: 0.6rem 0.75rem }
+.field-grid label { font-size: 0.87rem }
+.field-grid :is(input, select) { width: 100%; min-width: 0; text-overflow: ellipsis }
+
+@media (width < 62rem) {
+  .planner { grid-template-columns: minmax(0, 1fr) }
+}

@@ -1,5 +1,7 @@
 import icons { Icon }
 import widgets/toasts
+import widgets/tooltips
+import ./inspector { Inspector }
 import ./outline { Outline }
 import ./store
 
@@ -26,7 +28,13 @@ view Page() {
         </button>
       </div>
     </header>
-    <main><Outline/></main>
+    <main>
+      <div class="planner">
+        <section class="card" aria-label="Outline"><Outline/></section>
+        <Inspector/>
+      </div>
+    </main>
+    <tooltips.Tooltips/>
     <toasts.ToastList/>
   </div>
 }

@@ -3,10 +3,10 @@ import icons { Icon }
 import extra/tree_view
 import extra/tree_view/movable
 import extra/viewers/trees
-import widgets/toasts
+import ./attempts { attempt }
 import ./dye { Swatch }
 import ./edits
-import ./family { Family, stock }
+import ./family { Refusal, stock }
 import ./store
 import ./units { volume_text }
 import ./wording
@@ -24,18 +24,10 @@ fn position_of(row_id: Str?) -> Size? { store.plan.family.position_of(try (try r
 
 fn apply_move(move: movable.Move) {
   at = position_of(move.id) else return
-  parent = position_of(move.parent)
-    else return toasts.show(wording.refusal_text(:not_an_outline, store.plan), kind: :warning)
-  family = edits.move(
-    store.plan.family,
-    at,
-    parent,
-    before: position_of(move.before),
-  ) catch refusal {
-    return toasts.show(wording.refusal_text(refusal, store.plan), kind: :warning)
-  }
-
-  store.commit_family(family)
+  attempt(() => {
+    parent = position_of(move.parent) else fail Refusal.not_an_outline
+    store.commit_family(edits.move(store.plan.family, at, parent, before: position_of(move.before)))
+  })
 }
 
 pub view Outline() {

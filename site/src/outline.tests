@@ -1,11 +1,7 @@
-import test_tabs { BrowserTab, css, open_tab, role }
-import ./page_helpers { column, open_lines, outline_of, tube_row }
+import test_tabs { css, open_tab }
+import ./page_helpers { column, open_sample, outline_of, tube_row }
 
 with test_tabs
-
-fn open_sample() -> BrowserTab {
-  open_lines(["Dye, 1 mM", "  Ann, 100 uM, 960", "    Bo, 10 uM, 160", "  Cy, 1 uM, 180"])
-}
 
 test "the outline shows what to make of each tube" {
   tab = open_sample()

@@ -13,6 +13,17 @@ pub fn open_plan(plan: Plan) -> BrowserTab {
 
 pub fn open_lines(lines: [Str]) -> BrowserTab { open_plan(plan_from(lines)) }
 
+// Cy's transfer is too small, and the others are fine.
+pub fn open_sample() -> BrowserTab {
+  open_lines(["Dye, 1 mM", "  Ann, 100 uM, 960", "    Bo, 10 uM, 160", "  Cy, 1 uM, 180"])
+}
+
+// Types in a field, and ends the entry.
+pub fn enter(tab: BrowserTab, field: Str, text: Str) {
+  tab.type(field, text)
+  tab.press("enter")
+}
+
 pub fn tube_row(name: Str) -> Text { css(".tube-line .label", text: name) }
 
 // One of the outline's columns, from top to bottom.

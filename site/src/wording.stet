@@ -1,6 +1,6 @@
-// The sentences that the page uses for flags and refusals.
+// The page's words for tubes, flags and refusals.
 import ./accuracy { error_text }
-import ./family { Refusal, max_tubes }
+import ./family { Family, Refusal, max_tubes, stock }
 import ./kit { Kit, Measure }
 import ./plan { Plan }
 import ./units { volume_text }
@@ -73,3 +73,24 @@ pub fn likely_text(step: Step) -> Text {
 }
 
 pub fn percent_text(percent: kit.Percent) -> Text { units.decimal_text(percent.units, 2) }
+
+// Writes how much weaker a tube is than its parent, as in "1 in 12.5".
+pub fn ratio_text(family: Family, at: Size) -> Text {
+  ratio = F64(family.parent_of(at).concentration) / F64(family.tubes[at].concentration)
+  if ratio >= 1000.0 { return "1 in {ratio.round().to_int_clamped().with_commas()}" }
+  "1 in {ratio.round_to(if ratio < 2.0 { 3 } else { 2 }).without_exponent()}"
+}
+
+pub fn origin_text(family: Family, at: Size) -> Text {
+  if at == stock { return "The stock, which every tube descends from" }
+
+  parent = family.parent_of(at)
+  if parent.concentration == family.tubes[at].concentration { return "{parent.name}, undiluted" }
+  "{parent.name}, diluted {ratio_text(family, at)}"
+}
+
+pub fn removal_text(family: Family, at: Size) -> Text {
+  removed = "Removed {family.tubes[at].name}."
+  if family.children_of(at).is_empty() { return removed }
+  "{removed} What was made from it is now made from {family.parent_of(at).name}."
+}

@@ -1,0 +1,51 @@
+// The panel for the selected tube.
+import icons { Icon }
+import widgets/toasts
+import ./attempts { attempt }
+import ./dye { Swatch }
+import ./edits
+import ./family { stock }
+import ./store
+import ./tube_fields { MainFields, OtherFields }
+import ./wording
+
+fn remove_selected() {
+  (family, at) = (copy store.plan.family, store.selected)
+  attempt(() => {
+    store.commit_family(edits.remove(family, at))
+    store.select(family.parent_of(at).id)
+    toasts.show(wording.removal_text(family, at))
+  })
+}
+
+pub view Inspector() {
+  live at = store.selected
+  live step = store.steps[@at]
+
+  <aside id="inspector" class="card inspector" aria-label="Selected tube" tabindex="-1">
+    <header>
+      <Swatch family={store.plan.family} at={@at}/>
+      <hgroup>
+        <h2>{@step.tube.name}</h2>
+        <p>{wording.origin_text(store.plan.family, @at)}</p>
+      </hgroup>
+      if @at != stock {
+        <button
+          class="ghost icon"
+          aria-label="Remove tube"
+          data-tip="Remove tube"
+          on.click={remove_selected()}
+        >
+          <Icon name={icons.trash_2}/>
+        </button>
+      }
+    </header>
+    <MainFields key={@step.tube.id} at={@at} tube={@step.tube}/>
+    for flag in @step.flags key flag {
+      <p class="alert" class.danger={flag != :imprecise} class.warning={flag == :imprecise}>
+        {wording.flag_sentence(flag, @step, store.plan)}
+      </p>
+    }
+    <OtherFields key={@step.tube.id} at={@at} step={@step}/>
+  </aside>
+}
