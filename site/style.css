@@ -5,6 +5,9 @@
 :root {
   --radius: 10px;
   --font-size: 15px;
+  --good: light-dark(#15703c, #6fd69a);
+  --doubtful: light-dark(#8a5200, #f2bd62);
+  --bad: light-dark(#b91c1c, #ff9791);
 }
 
 /* The frame */

@@ -3,6 +3,7 @@ import widgets/toasts
 import widgets/tooltips
 import ./inspector { Inspector }
 import ./outline { Outline }
+import ./status { Status }
 import ./store
 
 view Page() {
@@ -30,7 +31,10 @@ view Page() {
     </header>
     <main>
       <div class="planner">
-        <section class="card" aria-label="Outline"><Outline/></section>
+        <div class="stack">
+          <Status/>
+          <section class="card" aria-label="Outline"><Outline/></section>
+        </div>
         <Inspector/>
       </div>
     </main>

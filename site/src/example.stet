@@ -15,7 +15,7 @@ pub fn example_plan() -> Plan {
     tube(6, 4, "Standard 3", "10 µM", "1 mL"),
     tube(7, 5, "Standard 4", "5 µM", "1 mL"),
     tube(8, 1, "Uptake assay", "250 nM", "2 mL"),
-    tube(9, 1, "Detection limit", "100 pM", "500 µL"),
+    tube(9, 1, "Detection limit", "500 pM", "1 mL"),
   ]) catch _ {
     panic("the example is an outline")
   }

@@ -6,6 +6,7 @@ import ./dye { Swatch }
 import ./edits
 import ./family { stock }
 import ./store
+import ./suggestions { Suggestions }
 import ./tube_fields { MainFields, OtherFields }
 import ./wording
 
@@ -41,11 +42,7 @@ pub view Inspector() {
       }
     </header>
     <MainFields key={@step.tube.id} at={@at} tube={@step.tube}/>
-    for flag in @step.flags key flag {
-      <p class="alert" class.danger={flag != :imprecise} class.warning={flag == :imprecise}>
-        {wording.flag_sentence(flag, @step, store.plan)}
-      </p>
-    }
+    if not @step.flags.is_empty() { <Suggestions at={@at} step={@step}/> }
     <OtherFields key={@step.tube.id} at={@at} step={@step}/>
   </aside>
 }

@@ -46,7 +46,7 @@ test "only a tube that's strong enough, and isn't a descendant, can be picked as
   tab.click(tube_row("Cy"))
   expect tab.is_visible("The transfer of 0.2 µL is too small for any of your pipettes.")
   tab.type("Made from", "Bo (10 µM)")
-  expect outline_of(tab) == "Dye .Ann ..Bo ...Cy" and tab.count(css(".inspector .alert")) == 0
+  expect outline_of(tab) == "Dye .Ann ..Bo ...Cy" and tab.count(css(".problem")) == 0
 }
 
 test "a least volume and a remainder can be set, and cleared again" {

@@ -44,14 +44,23 @@ fn intermediate(family: Family, link: Link) -> Tube {
   }
 }
 
-const parents_to_try = 6
+// Trying a change on a large plan is slow, so only those that look best in a trial are proposed.
+const shortlist_size = 6
 
-// The most promising come first.
+data Guess { change: Change, outcome: Step }
+
+fn shortlist(guesses: [Guess]) -> List<Change> {
+  ranked = guesses.sorted_by(guess => guess.outcome.rank())
+  ranked[..min(ranked.size, shortlist_size)].map(guess => guess.change)
+}
+
 pub fn new_parents(plan: Plan, steps: [Step], at: Size) -> List<Change> {
-  ranked = sound_parents(plan, steps, at)
-    .filter(parent => parent != steps[at].source)
-    .sorted_by(parent => steps[at].if_made_from(parent, steps, plan.kit).rank())
-  ranked[..min(ranked.size, parents_to_try)].map(parent => Change.new_parent(parent))
+  step = steps[at]
+  others = sound_parents(plan, steps, at).filter(parent => parent != step.source)
+  shortlist(others.map(parent => Guess {
+    change: :new_parent(parent),
+    outcome: steps[parent].trial(step.tube.concentration, step.recipe.make, plan.kit),
+  }))
 }
 
 // The tubes that it could be made from, and that can themselves be measured.
@@ -84,23 +93,17 @@ pub fn larger_volumes(step: Step, kit: Kit) -> List<Change> {
 const factors = [100, 50, 20, 10, 5, 2]
 pub const longest_chain = 8
 
-// Chains of `length` intermediates, each of which dilutes by the same factor.
+// Chains of `length` intermediates that could lead to the tube.
 pub fn chains(plan: Plan, steps: [Step], at: Size, length: Int) -> List<Change> {
-  finest = plan.kit.pipettes.min_by(it => it.most) else return []
-  portions = [finest.most, max(finest.most / 2, finest.least)]
-  var found = List<Change>()
+  var guesses = List<Guess>()
   for source in chain_sources(plan, steps, at) {
-    for factor in factors {
-      for portion in portions {
-        links = chain(steps[source].tube.concentration, factor, portion, length) else continue
-        if can_end_with(links[length - 1], steps[at], plan.kit) {
-          found.push(:intermediates(source, links))
-        }
-      }
+    for links in chains_from(steps[source].tube.concentration, length, plan.kit) {
+      outcome = try_chain(steps[source], links, steps[at], plan.kit) else continue
+      guesses.push(Guess { change: :intermediates(source, links), outcome })
     }
   }
 
-  found
+  shortlist(guesses)
 }
 
 // A chain starts from the tube's own parent, the stock, or the tube that's nearest in strength.
@@ -109,20 +112,44 @@ fn chain_sources(plan: Plan, steps: [Step], at: Size) -> Set<Size> {
   Set.of([steps[at].source, stock, nearest])
 }
 
-// Each link is made from `portion` of the one before.
-fn chain(start: Concentration, factor: Int, portion: Volume, length: Int) -> List<Link>? {
-  volume = try Volume.of(portion * factor)
+// Every link dilutes by the same factor but the last, which can so be set to suit the tube. Each
+// takes a full or a half fill of the smallest pipette, which is exact and uses little dye.
+fn chains_from(start: Concentration, length: Int, kit: Kit) -> Set<List<Link>> {
+  var found = Set<List<Link>>()
+  finest = kit.pipettes.min_by(it => it.most) else return found
+  for portion in [finest.most, max(finest.most / 2, finest.least)] {
+    for usual in factors {
+      for last in factors {
+        found.add(chain(start, List.filled(length - 1, usual) + [last], portion) else continue)
+      }
+    }
+  }
+
+  found
+}
+
+fn chain(start: Concentration, dilutions: [Int], portion: Volume) -> List<Link>? {
   var links = List<Link>(), concentration = start
-  for _ in 0..length {
+  for factor in dilutions {
     concentration = try Concentration.of(concentration / factor)
-    links.push(Link { concentration, volume })
+    links.push(Link { concentration, volume: try Volume.of(portion * factor) })
   }
 
   links
 }
 
-fn can_end_with(last: Link, step: Step, kit: Kit) -> Bool {
-  if last.concentration <= step.tube.concentration { return false }
-  mix = volumes.mix_for(step.recipe.make, step.tube.concentration, last.concentration)
-  kit.measure(mix.transfer) is :in_range(_)
+// Returns how `goal` would turn out, or none if the chain's end is too weak or too strong for it.
+fn try_chain(source: Step, links: [Link], goal: Step, kit: Kit) -> Step? {
+  (wanted, end) = (goal.tube.concentration, links[links.size - 1].concentration)
+  if end <= wanted { return none }
+  if kit.measure(volumes.mix_for(goal.recipe.make, wanted, end).transfer) is not :in_range(_) {
+    return none
+  }
+
+  var reached = source
+  for link in links {
+    reached = reached.trial(link.concentration, link.volume, kit)
+  }
+
+  reached.trial(wanted, goal.recipe.make, kit)
 }

@@ -55,7 +55,7 @@ test "nothing is suggested without pipettes, or without room for another tube" {
 
 test "fixing everything shares intermediates, whatever order the tubes are in" {
   plan = plan_from(["S, 1 mM", "  A, 100 nM, 980", "  B, 200 nM, 980"])
-  expect sketch(fix_all(plan)) == "S .Intermediate 1 ..B ..A"
+  expect sketch(fix_all(plan)) == "S .Intermediate 1 ..B ...A"
   expect flagged_after_fixing(plan) == []
 }
 

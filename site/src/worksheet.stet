@@ -3,6 +3,7 @@ import ./accuracy { Accuracy }
 import ./family { Tube, stock }
 import ./kit { Kit, Measure }
 import ./plan { Plan }
+import ./units { Concentration }
 import ./volumes { Recipe, drawn_from, holds_enough, is_true_to_label }
 
 pub type Flag = transfer_out_of_range | diluent_out_of_range | no_vessel | imprecise | stock_short
@@ -95,11 +96,11 @@ fn next_step(tube: Tube, recipe: Recipe, source: Size, parent: Step, kit: Kit) -
   Step { tube, source, recipe, transfer, diluent, accuracy: reached, flags }
 }
 
-// What a step would be if the same volume were made from another tube. It's a quick guess, which
-// leaves out that the new parent would have to be larger.
-pub fn Step.if_made_from(self, source: Size, steps: [Step], kit: Kit) -> Step {
-  mix = volumes.mix_for(@recipe.make, @tube.concentration, steps[source].tube.concentration)
-  next_step(@tube, Recipe { ..@recipe, mix }, source, steps[source], kit)
+// What it would be like to make `volume` of a weaker solution from this one. It's a quick guess,
+// which leaves out the vessel, and that this tube would have to be larger.
+pub fn Step.trial(self, concentration: Concentration, volume: Int, kit: Kit) -> Step {
+  mix = volumes.mix_for(volume, concentration, @tube.concentration)
+  next_step(Tube { ..@tube, concentration }, Recipe { ..@recipe, mix }, @source, self, kit)
 }
 
 // Any other flag counts for more than being imprecise.

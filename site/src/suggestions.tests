@@ -1,0 +1,55 @@
+import test_tabs { css, open_tab }
+import ./page_helpers { column, open_lines, open_sample, outline_of, tube_row }
+
+with test_tabs
+
+fn remedy(title: Str) -> Text { css(".remedy strong", text: title) }
+
+test "a better parent gives the transfer and the error that it promised" {
+  tab = open_sample()
+  tab.click("Cy")
+  expect tab.texts(css(".remedy"))[0] == "Make it from Bo Transfer 20 µL, error ±2.4%"
+  tab.click(remedy("Make it from Bo"))
+  expect outline_of(tab) == "Dye .Ann ..Bo ...Cy"
+  expect column(tab, "transfer")[3] == "20 µL" and column(tab, "error")[3] == "±2.4%"
+  expect tab.is_visible("Ready. Every volume is within a pipette's range.")
+}
+
+test "an intermediate goes between the tube and its parent" {
+  tab = open_lines(["Dye, 1 mM", "  Ann, 100 nM, 980"])
+  tab.click(tube_row("Ann"))
+  expect tab.texts(css(".remedy small")) == ["Dye → 10 µM", "Transfer 10 µL, error ±3.0%"]
+  tab.click(remedy("Insert an intermediate tube"))
+  expect outline_of(tab) == "Dye .Intermediate 1 ..Ann"
+  expect column(tab, "transfer") == ["", "10 µL", "10 µL"]
+}
+
+test "making more brings a drop of diluent into range" {
+  tab = open_lines(["Dye, 1 mM", "  Ann, 990 uM, 80"])
+  tab.click(tube_row("Ann"))
+  expect tab.is_visible("The 1 µL of diluent is too small for any of your pipettes.")
+  tab.click(remedy("Make 200 µL instead"))
+  expect column(tab, "make")[1] == "200 µL" and tab.value("Make at least") == "200 µL"
+}
+
+test "a volume that's too large stays flagged, and the page says what to do" {
+  tab = open_lines(["Dye, 1 mM", "  Ann, 10 uM, 95 mL"])
+  tab.click(tube_row("Ann"))
+  expect tab.texts(css(".problem")) == [
+    "The 99 mL of diluent is too large for any of your pipettes. It would take 4 equal fills of the 25 mL pipette.",
+  ]
+  expect tab.count(css(".remedy")) == 0 and tab.count(css(".advice")) == 1
+  tab.click("Fix all")
+  expect tab.is_visible("No simple change helps. Select a flagged tube for advice.")
+  expect tab.is_visible("1 tube needs attention") and tab.is_disabled("Undo")
+}
+
+test "the example is fixed at one press, and one Undo takes it all back" {
+  tab = open_tab("/")
+  expect tab.is_visible("2 tubes need attention")
+  tab.click("Fix all")
+  expect tab.is_visible("Took the best suggestions, and added 3 intermediate tubes.")
+  expect column(tab, "label").size == 12 and column(tab, "flag") == []
+  tab.click("Undo")
+  expect column(tab, "label").size == 9 and tab.is_visible("2 tubes need attention")
+}
