@@ -74,3 +74,5 @@ main { max-width: 88rem; margin: 0 auto; padding: 1.25rem 1.5rem 3rem }
 @media (width < 62rem) {
   .planner { grid-template-columns: minmax(0, 1fr) }
 }
+
+.form-problem { margin: 0; color: var(--bad); font-size: 0.9rem; font-weight: 500 }

@@ -1,6 +1,7 @@
 import icons { Icon }
 import widgets/toasts
 import widgets/tooltips
+import ./adding { AddForm }
 import ./inspector { Inspector }
 import ./outline { Outline }
 import ./status { Status }
@@ -33,7 +34,7 @@ view Page() {
       <div class="planner">
         <div class="stack">
           <Status/>
-          <section class="card" aria-label="Outline"><Outline/></section>
+          <section class="card" aria-label="Outline"><Outline/><AddForm/></section>
         </div>
         <Inspector/>
       </div>
