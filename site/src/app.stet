@@ -2,6 +2,7 @@ import icons { Icon }
 import widgets/toasts
 import widgets/tooltips
 import ./adding { AddForm }
+import ./batches { BatchButtons }
 import ./inspector { Inspector }
 import ./outline { Outline }
 import ./status { Status }
@@ -34,7 +35,11 @@ view Page() {
       <div class="planner">
         <div class="stack">
           <Status/>
-          <section class="card" aria-label="Outline"><Outline/><AddForm/></section>
+          <section class="card">
+            <header class="card-head"><h2>"Tubes"</h2><BatchButtons/></header>
+            <Outline/>
+            <AddForm/>
+          </section>
         </div>
         <Inspector/>
       </div>

@@ -1,10 +1,11 @@
 // Adds the tubes that experiments ask for.
 import unicode
 import ./edits
-import ./family { Family, Tube, stock }
+import ./family { Family, Refusal, Tube, max_tubes, stock }
 import ./plan { Plan }
 import ./remedies
-import ./units { Concentration, Scale, Volume }
+import ./rounding
+import ./units { Concentration, Scale, Unreadable, Volume }
 import ./worksheet
 
 // A tube that has no place in the outline yet. If its name is empty, it's given one.
@@ -36,4 +37,79 @@ pub fn add_anywhere(plan: Plan, request: Request) -> Family {
   last = steps.size - 1
   if steps[last].flags.is_empty() { return added.family }
   remedies.better_parent(added, steps, last)?.family else added.family
+}
+
+// Reads a name, a concentration and a volume from each line. Tabs separate them if the line came
+// from a spreadsheet, and otherwise commas do.
+pub fn read_list(text: Str, scale: Scale) -> List<Request> {
+  var found = List<Request>()
+  for index, line in text.lines() {
+    if line.is_blank() { continue }
+    found.push(read_line(line, scale) catch problem {
+      fail Unreadable { reason: "Line {index + 1}: {problem.reason}" }
+    })
+  }
+
+  if found.is_empty() { fail Unreadable { reason: "List at least one tube." } }
+  found
+}
+
+fn read_line(line: Str, scale: Scale) -> Request {
+  cells = if line.has('\t') { line.split('\t').list() } else { line.split(',').list() }
+  [name, concentration, own_use] = cells
+    else fail Unreadable { reason: "Give a name, a concentration and a volume, and no more." }
+  read_request(name, concentration, own_use, scale)
+}
+
+// The strongest go in first, so that the others can be made from them.
+pub fn add_list(plan: Plan, list: [Request]) -> Family {
+  if plan.family.tubes.size + list.size > max_tubes { fail Refusal.too_many_tubes }
+
+  var grown = copy plan
+  for request in list.sorted_by(it => -it.concentration) {
+    grown.family = add_anywhere(grown, request)
+  }
+
+  grown.family
+}
+
+// A serial dilution of `count` tubes that begins with `first`. A concentration that doesn't come
+// out even is rounded, and the next is still worked out from the first, so nothing drifts.
+pub fn read_series(first: Request, factor: Str, count: Str) -> List<Request> {
+  fold = factor.trim().to_float() else 0.0
+  if not 1.1 <= fold <= 1e6 {
+    fail Unreadable { reason: "The factor has to be from 1.1 to a million." }
+  }
+
+  size = count.trim().to_int() else 0
+  if not 2 <= size < max_tubes {
+    fail Unreadable { reason: "A series has from 2 to {max_tubes - 1} tubes." }
+  }
+
+  var series = List<Request>()
+  for i in 0..size {
+    exact = (F64(first.concentration) / fold.powi(i)).round().to_int_clamped(0, first.concentration)
+    concentration = Concentration.of(
+      if i == 0 { first.concentration } else { rounding.four_digits(exact) }
+    ) else fail Unreadable { reason: "Tube {i + 1} would be too weak for this page to count." }
+    series.push(Request {
+      ..first,
+      name: if first.name.is_empty() { "" } else { "{first.name} {i + 1}" },
+      concentration,
+    })
+  }
+
+  series
+}
+
+// Each tube is made from the one before.
+pub fn add_series(family: Family, parent: Size, series: [Request]) -> Family {
+  var grown = copy family, last = parent
+  for request in series {
+    id = grown.unused_id()
+    grown = add_under(grown, last, request)
+    last = grown.position_of(id) else panic("it has just been added")
+  }
+
+  grown
 }

@@ -23,9 +23,16 @@ pub fn dial_nearest(amount: Int) -> Int {
   require amount >= 0
   claim 399 * amount <= 400 * result <= 401 * amount
 
-  step = step_for(amount, dial_steps)
-  amount + step / 2 - (amount + step / 2) % step
+  round_to(amount, step_for(amount, dial_steps))
 }
+
+pub fn four_digits(amount: Int) -> Int {
+  require amount >= 0
+
+  round_to(amount, step_for(amount, 1000))
+}
+
+fn round_to(amount: Int, step: Int) -> Int { amount + step / 2 - (amount + step / 2) % step }
 
 fn round_up_to(amount: Int, step: Int) -> Int {
   require amount >= 0 and step >= 1
@@ -47,3 +54,4 @@ fn step_for(amount: Int, times: Int) -> Int {
 expect [0, 99, 100, 101, 1020, 9901].map(tidy_up) == [0, 99, 100, 110, 1100, 10_000]
 expect [10_989, 19_990, 20_001, 49_500].map(dial_up) == [10_990, 19_990, 20_100, 49_500]
 expect [3333, 6666, 13_333].map(dial_nearest) == [3330, 6670, 13_330]
+expect [999, 31_250, 666_666].map(four_digits) == [999, 31_250, 666_700]

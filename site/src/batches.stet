@@ -1,0 +1,115 @@
+// The dialogs that add several tubes at once.
+import icons { Icon }
+import ./attempts { problem_with }
+import ./family { stock }
+import ./form_dialog { FormDialog }
+import ./requests { Request }
+import ./store
+
+type Batch = list | series
+
+pub view BatchButtons() {
+  var open: Batch? = none
+
+  <button class="ghost small" on.click={@open = :list}>
+    <Icon name={icons.clipboard_paste}/>"Paste a list"
+  </button>
+  <button class="ghost small" on.click={@open = :series}>
+    <Icon name={icons.chevrons_right}/>"Add a series"
+  </button>
+  if @open == :list { <ListDialog on.close={@open = none}/> }
+  if @open == :series { <SeriesDialog on.close={@open = none}/> }
+}
+
+view ListDialog(on.close) {
+  var text = ""
+  var problem: Text? = none
+
+  fn add() {
+    store.commit_family(requests.add_list(store.plan, requests.read_list(@text, store.plan.scale)))
+    on.close()
+  }
+
+  <FormDialog
+    title="Paste a list"
+    accept="Add tubes"
+    problem={@problem}
+    on.submit={@problem = problem_with(() => add())}
+    on.close={on.close()}
+  >
+    <label>
+      "Tubes to add"
+      <textarea
+        aria-label="Tubes to add"
+        rows="7"
+        autofocus
+        placeholder="Plate A, {store.plan.scale.example}, 500 µL"
+        value={edit @text}
+      ></textarea>
+      <small>
+        "Put a name, a concentration and a volume on each line, or copy three columns from a spreadsheet. Each tube goes under its best parent."
+      </small>
+    </label>
+  </FormDialog>
+}
+
+view SeriesDialog(on.close) {
+  var name = ""
+  var first = ""
+  var factor = "2"
+  var count = "6"
+  var own_use = ""
+  var parent_id: Int = store.steps[store.selected].tube.id
+  var problem: Text? = none
+
+  fn series() -> List<Request> {
+    requests.read_series(
+      requests.read_request(@name, @first, @own_use, store.plan.scale),
+      @factor,
+      @count,
+    )
+  }
+
+  fn add() {
+    parent = store.plan.family.position_of(@parent_id) else stock
+    store.commit_family(requests.add_series(store.plan.family, parent, series()))
+    on.close()
+  }
+
+  live preview = series() catch _ { [] }
+
+  <FormDialog
+    title="Add a series"
+    accept="Add tubes"
+    problem={@problem}
+    on.submit={@problem = problem_with(() => add())}
+    on.close={on.close()}
+  >
+    <div class="field-grid">
+      <label>"Series name" <input autofocus placeholder="Standard" value={edit @name}/></label>
+      <label>
+        "Start from"
+        <select value={edit @parent_id}>
+          for tube in store.plan.family.tubes {
+            <option value={tube.id}>
+              "{tube.name} ({store.plan.strength_text(tube.concentration)})"
+            </option>
+          }
+        </select>
+      </label>
+      <label>
+        "First concentration" <input placeholder={store.plan.scale.example} value={edit @first}/>
+      </label>
+      <label>"Volume of each" <input placeholder="500 µL" value={edit @own_use}/></label>
+      <label>"Dilution factor" <input inputmode="decimal" value={edit @factor}/></label>
+      <label>"Number of tubes" <input inputmode="numeric" value={edit @count}/></label>
+    </div>
+    <p class="muted series-preview">
+      if @preview.is_empty() {
+        "Each tube is made from the one before."
+      } else {
+        {@preview.map(it => store.plan.strength_text(it.concentration)).join(" → ")}
+      }
+    </p>
+  </FormDialog>
+}
