@@ -2,6 +2,7 @@
 import icons { Icon }
 import widgets/toasts
 import ./attempts { attempt }
+import ./contents { Contents }
 import ./dye { Swatch }
 import ./edits
 import ./family { stock }
@@ -43,6 +44,7 @@ pub view Inspector() {
     </header>
     <MainFields key={@step.tube.id} at={@at} tube={@step.tube}/>
     if not @step.flags.is_empty() { <Suggestions at={@at} step={@step}/> }
+    <Contents at={@at} step={@step}/>
     <OtherFields key={@step.tube.id} at={@at} step={@step}/>
   </aside>
 }

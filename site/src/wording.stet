@@ -72,6 +72,10 @@ pub fn likely_text(step: Step) -> Text {
   step.accuracy.map(it => error_text(it.likely())) else "unknown"
 }
 
+pub fn worst_text(step: Step) -> Text {
+  step.accuracy.map(it => error_text(it.worst())) else "unknown"
+}
+
 pub fn percent_text(percent: kit.Percent) -> Text { units.decimal_text(percent.units, 2) }
 
 // Writes how much weaker a tube is than its parent, as in "1 in 12.5".
@@ -93,4 +97,13 @@ pub fn removal_text(family: Family, at: Size) -> Text {
   removed = "Removed {family.tubes[at].name}."
   if family.children_of(at).is_empty() { return removed }
   "{removed} What was made from it is now made from {family.parent_of(at).name}."
+}
+
+pub fn tool_text(measure: Measure) -> Text {
+  match measure {
+    :nothing => ""
+    :in_range(pipette) => pipette.name
+    :in_fills(pipette, count) => "{count} fills of the {pipette.name}"
+    :unmeasurable => "no pipette"
+  }
 }
