@@ -3,6 +3,7 @@ import widgets/toasts
 import widgets/tooltips
 import ./adding { AddForm }
 import ./batches { BatchButtons }
+import ./family_map { FamilyMap }
 import ./inspector { Inspector }
 import ./outline { Outline }
 import ./status { Status }
@@ -35,6 +36,7 @@ view Page() {
       <div class="planner">
         <div class="stack">
           <Status/>
+          if store.steps.size > 1 { <FamilyMap/> }
           <section class="card">
             <header class="card-head"><h2>"Tubes"</h2><BatchButtons/></header>
             <Outline/>
