@@ -81,3 +81,16 @@ main { max-width: 88rem; margin: 0 auto; padding: 1.25rem 1.5rem 3rem }
 
 .card-head { display: flex; flex-wrap: wrap; align-items: center; gap: 0.25rem; margin-bottom: 0.6rem }
 .card-head h2 { margin: 0 auto 0 0; font-size: 1.05rem }
+
+/* The bench list and the equipment */
+
+.page-head { display: flex; flex-wrap: wrap; align-items: center; gap: 0.5rem }
+.page-head hgroup { flex: 1 1 20rem; overflow-wrap: anywhere }
+.page-head h2 { margin: 0; font-size: 1.45rem }
+.page-head p { margin: 0.15rem 0 0 }
+
+@media print {
+  :root { --font-size: 12px }
+  .top-bar, .page-head button, .toasts { display: none }
+  main { padding: 0 }
+}

@@ -1,18 +1,31 @@
 import icons { Icon }
+import widgets/tabs
 import widgets/toasts
 import widgets/tooltips
-import ./adding { AddForm }
-import ./batches { BatchButtons }
-import ./family_map { FamilyMap }
-import ./inspector { Inspector }
-import ./outline { Outline }
-import ./status { Status }
+import ./bench { Bench }
+import ./planner { Planner }
 import ./store
+
+table Screen | label: Str {
+  plan       | "Plan"
+  bench      | "Bench list"
+}
+
+var screen = Screen.plan
 
 view Page() {
   <div class="app">
     <header class="top-bar">
       <h1><Icon name={icons.test_tubes}/><span>"Dilution Family Tree"</span></h1>
+      <tabs.Tabs
+        id="screens"
+        aria-label="Screens"
+        items={Screen.all}
+        selected={@screen}
+        on.select={@screen = value}
+      >
+        view label(it) { {it.label} }
+      </tabs.Tabs>
       <div class="tools">
         <button
           class="ghost icon"
@@ -33,18 +46,12 @@ view Page() {
       </div>
     </header>
     <main>
-      <div class="planner">
-        <div class="stack">
-          <Status/>
-          if store.steps.size > 1 { <FamilyMap/> }
-          <section class="card">
-            <header class="card-head"><h2>"Tubes"</h2><BatchButtons/></header>
-            <Outline/>
-            <AddForm/>
-          </section>
-        </div>
-        <Inspector/>
-      </div>
+      <tabs.Panel id="screens">
+        match @screen {
+          :plan => <Planner/>
+          :bench => <Bench/>
+        }
+      </tabs.Panel>
     </main>
     <tooltips.Tooltips/>
     <toasts.ToastList/>

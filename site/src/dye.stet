@@ -11,13 +11,20 @@ pub fn depth_of_color(family: Family, concentration: Concentration) -> F64 {
 }
 
 // What's written on a tube's lid.
-pub fn mark(at: Size) -> Text { if at == stock { "S" } else { "{at}" } }
+pub fn mark(at: Size) -> Text {
+  if at == stock { "S" } else { "{at}" }
+}
 
 // A tube's number, on its own color.
 pub view Swatch(family: Family, at: Size) {
   live depth = family.tubes.get(at).map(it => depth_of_color(family, it.concentration)) else 0.0
 
-  <span class="swatch dyed" class.deep={@depth > dark_enough_for_white} style.--depth={@depth} aria-hidden="true">
+  <span
+    class="swatch dyed"
+    class.deep={@depth > dark_enough_for_white}
+    style.--depth={@depth}
+    aria-hidden="true"
+  >
     {mark(at)}
   </span>
 }

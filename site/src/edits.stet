@@ -3,7 +3,7 @@ import ./family { Family, Refusal, Tube, stock }
 
 // Adds a tube as the last of those made from `parent`.
 pub fn add(family: Family, parent: Size, tube: Tube) -> Family {
-  var tubes = family.tubes
+  var tubes = copy family.tubes
   tubes.insert(family.end_of_branch(parent), Tube { ..tube, depth: tubes[parent].depth + 1 })
   Family.of(tubes)
 }

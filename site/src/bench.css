@@ -1,0 +1,21 @@
+.bench { max-width: 68rem; margin: 0 auto }
+
+.supplies { display: flex; flex-wrap: wrap; gap: 0.75rem 3rem; margin: 0 }
+.supplies dt { color: var(--muted-foreground); font-size: 0.85rem; font-weight: 400 }
+.supplies dt::first-letter { text-transform: uppercase }
+.supplies dd { margin: 0; font-size: 1.4rem; font-weight: 650; line-height: 2rem }
+.supplies .vessels { flex: 1 1 14rem }
+.supplies .vessels dd { font-size: 1rem; font-weight: 500 }
+
+.labeled { display: flex; align-items: center; gap: 0.6rem }
+.figure { display: grid; line-height: 1.35 }
+.figure small { color: var(--muted-foreground) }
+.figure .warnings { display: flex; gap: 0.3rem; max-width: 21rem; color: var(--bad); font-weight: 500 }
+.warnings :global(svg) { flex: none; margin-top: 0.1em }
+.amount { font-variant-numeric: tabular-nums; white-space: nowrap }
+.large { font-size: 1.08rem }
+.footnote { margin: 0; color: var(--muted-foreground); font-size: 0.85rem }
+
+@media print {
+  .supplies { padding: 0.5rem 0.75rem; column-gap: 2rem }
+}

@@ -1,0 +1,50 @@
+import csv
+import test_tabs { css }
+import ./helpers { plan_from, volume }
+import ./page_helpers { open_lines, open_plan, open_sample }
+import ./plan { Plan }
+
+with test_tabs
+
+test "the bench list makes parents first, and carries their error on" {
+  tab = open_sample()
+  tab.click("Bench list")
+  expect tab.texts(css("tbody tr")) == [
+    "1 Ann, 100 µM 1.5 mL microtube 900 µL P1000 100 µL P200 S Dye 1 mL ±1.6% at worst ±2.3%",
+    "2 Bo, 10 µM 1.5 mL microtube 162 µL P200 18 µL P20 1 Ann 180 µL ±2.1% at worst ±4.2%",
+    "3 Cy, 1 µM 1.5 mL microtube The transfer of 0.2 µL is too small for any of your pipettes. 199.8 µL P200 0.2 µL no pipette S Dye 200 µL unknown",
+  ]
+}
+
+test "the supplies cover the whole list" {
+  tab = open_lines(["Dye, 1 mM", "  Ann, 100 uM, 980", "  Bo, 500 uM, 1950", "  Cy, 100 uM, 180"])
+  tab.click("Bench list")
+
+  // The stock gives 100 + 1000 + 20 and keeps 20. The diluent is 900 + 1000 + 180, rounded up.
+  expect tab.texts(css(".supplies dd"))
+    == ["1.14 mL", "2.1 mL", "±1.6%", "2 × 1.5 mL microtube, 1 × 5 mL tube"]
+}
+
+test "a shortage of stock is on the list too, and an empty list says why it is" {
+  tab = open_plan(Plan { ..plan_from(["Dye, 1 mM, 80"]), stock_on_hand: volume("50") })
+  tab.click("Bench list")
+  expect tab.is_visible("There isn't enough stock. You need 100 µL, and have 50 µL.")
+  expect tab.is_visible("Add some tubes to the plan, and their steps will be here.")
+}
+
+test "the download has the same steps, and no name can run as a formula" {
+  tab = open_lines(["Dye, 1 mM", "  =Ann, 100 uM, 980"])
+  tab.click("Bench list")
+  tab.click("Download CSV")
+  expect csv.rows(tab.downloads()[0].text(), ',')[1..].map(row => row.join(","))
+    == ["1,'=Ann,100 µM,1.5 mL microtube,900 µL,P1000,100 µL,P200,0,Dye,1 mL,±1.6%,±2.3%,"]
+}
+
+test "a printout has every step of the largest plan, and no buttons" {
+  set_time_limit(120s)
+  tab = open_lines(["Dye, 1 mM"] + List.filled(199, "  Ann, 100 uM, 180"))
+  tab.click("Bench list")
+  expect tab.is_visible("Print")
+  tab.set_printing(true)
+  expect tab.count(css("tbody tr")) == 199 and not tab.is_visible("Print")
+}

@@ -1,0 +1,99 @@
+// The bench list in words, for the screen, the printer and a spreadsheet alike.
+import csv
+import fields
+import ./family { stock }
+import ./plan { Plan }
+import ./units { volume_text }
+import ./wording
+import ./worksheet { Step }
+
+pub data Line {
+  number: Size,
+  tube: Text,
+  concentration: Text,
+  vessel: Text,
+  diluent: Text,
+  diluent_tool: Text,
+  transfer: Text,
+  transfer_tool: Text,
+  source_number: Size,
+  source: Text,
+  makes: Text,
+  likely_error: Text,
+  worst_error: Text,
+  warnings: Text,
+}
+
+pub Line is fields.Fields
+
+// The stock is already made, so it has no line.
+pub fn lines_for(plan: Plan, steps: [Step]) -> List<Line> {
+  require steps.size >= 1
+  claim result.size == steps.size - 1
+  claim every i, line in result {
+    line.number == i + 1 and line.source_number == steps[i + 1].source
+  }
+
+  List.filled_by(steps.size - 1, i => line_for(plan, steps, i + 1))
+}
+
+fn line_for(plan: Plan, steps: [Step], number: Size) -> Line {
+  claim result.number == number and result.source_number == steps[number].source
+
+  step = steps[number]
+  Line {
+    number,
+    tube: step.tube.name,
+    concentration: plan.strength_text(step.tube.concentration),
+    vessel: step.recipe.vessel?.name else "",
+    diluent: volume_text(step.recipe.mix.diluent),
+    diluent_tool: wording.tool_text(step.diluent),
+    transfer: volume_text(step.recipe.mix.transfer),
+    transfer_tool: wording.tool_text(step.transfer),
+    source_number: step.source,
+    source: steps[step.source].tube.name,
+    makes: volume_text(step.recipe.make),
+    likely_error: wording.likely_text(step),
+    worst_error: wording.worst_text(step),
+    warnings: step.flags.map(flag => wording.flag_sentence(flag, step, plan)).join(" "),
+  }
+}
+
+// Such as "4 × 5 mL tube", for each kind of vessel that's used.
+pub fn vessels_to_set_out(steps: [Step]) -> List<Text> {
+  var counts = Map<Text, Int>()
+  for step in steps[stock + 1..] {
+    if step.recipe.vessel is some(vessel) { counts.get_or_insert(vessel.name, 0) += 1 }
+  }
+
+  counts.map((name, count) => "{count} × {name}")
+}
+
+pub fn as_csv(lines: [Line]) -> Text {
+  var out = csv.Writer.for_people(',')
+  out.write_row([
+    "Step", "Tube", "Concentration", "Vessel", "Diluent", "Diluent with", "Transfer",
+    "Transfer with", "From step", "From", "Makes", "Likely error", "Worst error", "Warnings",
+  ])
+  for it in lines {
+    out.write_row([
+      "{it.number}",
+      it.tube,
+      it.concentration,
+      it.vessel,
+      it.diluent,
+      it.diluent_tool,
+      it.transfer,
+      it.transfer_tool,
+      "{it.source_number}",
+      it.source,
+      it.makes,
+      it.likely_error,
+      it.worst_error,
+      it.warnings,
+    ])
+  }
+
+  // Excel needs this mark to read µ and ±.
+  "\u{feff}{out.take_text()}"
+}
