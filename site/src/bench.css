@@ -16,6 +16,13 @@
 .large { font-size: 1.08rem }
 .footnote { margin: 0; color: var(--muted-foreground); font-size: 0.85rem }
 
+.labeled input { flex: none; width: 1.25rem; height: 1.25rem; margin: 0 }
+label.labeled { font-weight: 400 }
+.bench :global(tr):has(.made) { --row-background: color-mix(in srgb, var(--good) 10%, var(--background)) }
+.made strong { text-decoration: line-through }
+.tally progress { flex: 1; width: auto }
+
 @media print {
+  .tally { display: none }
   .supplies { padding: 0.5rem 0.75rem; column-gap: 2rem }
 }

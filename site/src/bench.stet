@@ -6,6 +6,7 @@ import ./accuracy
 import ./bench_lines { Line }
 import ./dye { Swatch }
 import ./family { max_tubes, stock }
+import ./progress
 import ./rounding
 import ./store
 import ./units { volume_text }
@@ -66,6 +67,13 @@ pub view Bench() {
     >
       view cell(line, field) { <Cell line={line} field={field}/> }
     </data_table.Table>
+    if progress.made_count > 0 {
+      <div class="row tally">
+        <progress aria-label="Tubes made" value={progress.made_count} max={@lines.size}></progress>
+        <span role="status">"{progress.made_count} of {@lines.size} made"</span>
+        <button class="ghost small" on.click={progress.clear()}>"Clear ticks"</button>
+      </div>
+    }
     <p class="footnote">
       "Errors build up from the stock, which is taken to be exact. The likely error treats the measurements as independent. At worst, every one is off by its pipette's whole tolerance."
     </p>
@@ -96,7 +104,13 @@ view Supplies() {
 
 view Cell(line: Line, field: Str) {
   match field {
-    "tube" => <div class="labeled">
+    "tube" => <label class="labeled" class.made={progress.is_made(line.number)}>
+      <input
+        type="checkbox"
+        aria-label="Made tube {line.number}"
+        checked={progress.is_made(line.number)}
+        on.change={progress.set_made(line.number, checked)}
+      />
       <Swatch family={store.plan.family} at={line.number}/>
       <div class="figure">
         <strong>"{line.tube}, {line.concentration}"</strong>
@@ -105,7 +119,7 @@ view Cell(line: Line, field: Str) {
           <small class="warnings"><Icon name={icons.triangle_alert}/>{line.warnings}</small>
         }
       </div>
-    </div>
+    </label>
     "diluent" => <Figure main={line.diluent} note={line.diluent_tool}/>
     "transfer" => <Figure main={line.transfer} note={line.transfer_tool}/>
     "source" => <div class="labeled">
