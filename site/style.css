@@ -80,7 +80,7 @@ main { max-width: 88rem; margin: 0 auto; padding: 1.25rem 1.5rem 3rem }
 .form-dialog textarea { min-height: 9rem; max-height: 50vh }
 
 .card-head { display: flex; flex-wrap: wrap; align-items: center; gap: 0.25rem; margin-bottom: 0.6rem }
-.card-head h2 { margin: 0 auto 0 0; font-size: 1.05rem }
+.card-head :is(h2, h3) { margin: 0 auto 0 0; font-size: 1.05rem }
 
 /* The bench list and the equipment */
 

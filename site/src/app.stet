@@ -3,12 +3,14 @@ import widgets/tabs
 import widgets/toasts
 import widgets/tooltips
 import ./bench { Bench }
+import ./equipment { Equipment }
 import ./planner { Planner }
 import ./store
 
 table Screen | label: Str {
   plan       | "Plan"
   bench      | "Bench list"
+  equipment | "Equipment"
 }
 
 var screen = Screen.plan
@@ -50,6 +52,7 @@ view Page() {
         match @screen {
           :plan => <Planner/>
           :bench => <Bench/>
+          :equipment => <Equipment/>
         }
       </tabs.Panel>
     </main>

@@ -1,7 +1,8 @@
 // The equipment on the bench, and which piece of it suits a volume.
 import ./units { Volume, microliter, milliliter, nanoliter }
 
-pub type Percent = Decimal(2) where 0 <= it <= 50
+pub type Hundredths = Decimal(2)
+pub type Percent = Hundredths where 0 <= it <= 50
 
 // `tolerance` is a share of `most`. As in ISO 8655, that same absolute error is allowed all through
 // the range, so a pipette is at its worst at the bottom of it.

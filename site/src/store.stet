@@ -3,6 +3,7 @@ import storage
 import extra/undo
 import ./example
 import ./family { Family, stock }
+import ./kit { Kit }
 import ./plan { Plan }
 import ./worksheet
 
@@ -31,6 +32,12 @@ pub fn commit(next: Plan) {
 }
 
 pub fn commit_family(family: Family) { commit(Plan { ..@plan, family }) }
+
+pub fn change_kit(change: fn(edit Kit)) {
+  var next = copy @plan
+  change(edit next.kit)
+  commit(next)
+}
 
 pub fn undo_change() {
   var earlier = copy @plan

@@ -1,12 +1,11 @@
 // The fields that edit a tube. Each takes effect when it's left, and goes back to what the plan has
 // if its entry is refused.
-import unicode
 import ./attempts { attempt }
 import ./edits
 import ./family { Tube, stock }
 import ./plan { Plan }
 import ./store
-import ./units { Unreadable, Volume, volume_text }
+import ./units { Unreadable, Volume, read_name, volume_text }
 import ./worksheet { Step }
 
 fn change_selected(change: fn(edit Tube) fails Unreadable) {
@@ -21,11 +20,6 @@ fn set_parent(id: Int) {
   family = store.plan.family
   parent = family.position_of(id) else return
   attempt(() => store.commit_family(edits.move(family, store.selected, parent)))
-}
-
-fn read_name(text: Str) -> Text {
-  if unicode.trim(text).is_empty() { fail Unreadable { reason: "A name can't be blank." } }
-  unicode.trim(text)
 }
 
 fn read_unless_blank(text: Str) -> Volume? {

@@ -51,8 +51,13 @@ fn ladder(symbols: [Str], top_places: Int) -> List<Unit> {
   List.filled_by(symbols.size, i => Unit { symbol: symbols[i], places: top_places - 3 * i })
 }
 
-// Why some text isn't a quantity, in a sentence for the person who typed it.
+// Why an entry can't be used, in a sentence for the person who typed it.
 pub data Unreadable { reason: Text }
+
+pub fn read_name(text: Str) -> Text {
+  if unicode.trim(text).is_empty() { fail Unreadable { reason: "A name can't be blank." } }
+  unicode.trim(text)
+}
 
 // A number with no unit is in microliters.
 pub fn read_volume(text: Str) -> Volume {
