@@ -4,6 +4,7 @@ import widgets/toasts
 import widgets/tooltips
 import ./bench { Bench }
 import ./equipment { Equipment }
+import ./plan_files { PlanButtons }
 import ./planner { Planner }
 import ./store
 
@@ -29,6 +30,7 @@ view Page() {
         view label(it) { {it.label} }
       </tabs.Tabs>
       <div class="tools">
+        <PlanButtons on.switch={@screen = :plan}/>
         <button
           class="ghost icon"
           aria-label="Undo"
@@ -48,6 +50,9 @@ view Page() {
       </div>
     </header>
     <main>
+      if store.is_unreadable {
+        <p class="alert warning" role="alert">"The plan that was saved in this browser couldn't be read, so this is the example."</p>
+      }
       <tabs.Panel id="screens">
         match @screen {
           :plan => <Planner/>

@@ -16,6 +16,7 @@ var selected_id: Int? = none
 
 pub live plan = @saved.value
 pub live steps = worksheet.steps_for(@plan)
+pub live is_unreadable = @saved.is_unreadable
 pub live can_undo = @history.can_undo()
 pub live can_redo = @history.can_redo()
 

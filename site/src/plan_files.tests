@@ -1,0 +1,65 @@
+import test_tabs { BrowserTab, css, role }
+import ./helpers { plan_from }
+import ./page_helpers { column, enter, open_sample, outline_of }
+
+with test_tabs
+
+fn open_text(tab: BrowserTab, text: Str) {
+  tab.add_file("plan.json", "application/json", text.bytes)
+  tab.type(css("input[type=file]"), "plan.json")
+}
+
+// Its child has been made ten times as strong as its stock, as if by hand.
+fn tampered() -> Text {
+  json.encode(plan_from(["Dye, 1 mM", "  Ann, 7 uM"])).replace("7000000000", "10000000000000")
+}
+
+test "a new plan takes its kind of unit from its stock, and can be undone" {
+  tab = open_sample()
+  tab.click("Bench list")
+  tab.click("Made tube 1")
+  tab.click("New plan")
+  tab.type("Stock name", "Eosin")
+  enter(tab, "Stock concentration", "2")
+  expect tab.texts(role(:alert)) == ["Give a unit, such as mM, mg/mL, × or %."]
+  enter(tab, "Stock concentration", "2 mg/ml")
+  expect tab.is_visible("Add the tubes that your experiments need.")
+
+  tab.type("Need volume", "980")
+  enter(tab, "At concentration", "50 ug/ml")
+  expect column(tab, "strength") == ["2 mg/mL", "50 µg/mL"]
+    and column(tab, "transfer")[1] == "25 µL"
+  tab.click("Undo")
+  tab.click("Undo")
+  expect outline_of(tab) == "Dye .Ann ..Bo .Cy"
+}
+
+test "a saved copy opens again, and its equipment is only taken if that's asked for" {
+  tab = open_sample()
+  tab.click("Save a copy")
+  expect tab.downloads()[0].name == "Dye dilutions.json"
+  tab.click("Equipment")
+  tab.click("Remove P20")
+  tab.click("New plan")
+  tab.click("load the example")
+  expect column(tab, "label").size == 9
+
+  open_text(tab, tab.downloads()[0].text())
+  expect outline_of(tab) == "Dye .Ann ..Bo .Cy" and column(tab, "flag").size == 2
+  tab.click("Use its equipment")
+  expect column(tab, "flag").size == 1
+}
+
+test "a file that breaks the rules isn't opened" {
+  tab = open_sample()
+  open_text(tab, tampered())
+  expect tab.is_visible("That file isn't a plan that this page can use.")
+  expect outline_of(tab) == "Dye .Ann ..Bo .Cy"
+}
+
+test "the page says so if the browser's own copy breaks the rules" {
+  tab = open_sample()
+  tab.store(:local, "plan", tampered())
+  tab.reload()
+  expect tab.has_text(role(:alert), "couldn't be read") and column(tab, "label").size == 9
+}
