@@ -31,7 +31,9 @@
 }
 
 .top-bar h1 svg { color: var(--primary-text) }
-.tools { display: flex; gap: 0.25rem; margin-inline-start: auto }
+.top-bar [role=tablist] { margin: 0 }
+.tools { display: flex; gap: 0.15rem }
+.tools.files { margin-inline: auto -1.25rem }
 main { max-width: 88rem; margin: 0 auto; padding: 1.25rem 1.5rem 3rem }
 
 /* A dyed element has a --depth from 0, for the weakest tube, to 1 for the stock. */
@@ -81,6 +83,8 @@ main { max-width: 88rem; margin: 0 auto; padding: 1.25rem 1.5rem 3rem }
 
 .card-head { display: flex; flex-wrap: wrap; align-items: center; gap: 0.25rem; margin-bottom: 0.6rem }
 .card-head :is(h2, h3) { margin: 0 auto 0 0; font-size: 1.05rem }
+.card-head hgroup { flex: 1 1 18rem }
+.card-head p { margin: 0; font-size: 0.87rem }
 
 /* The bench list and the equipment */
 

@@ -1,9 +1,12 @@
+// Plans a morning's dilutions. This is the frame round the three screens.
 import icons { Icon }
+import widgets/shortcuts
 import widgets/tabs
 import widgets/toasts
 import widgets/tooltips
 import ./bench { Bench }
 import ./equipment { Equipment }
+import ./help { Action, Help }
 import ./plan_files { PlanButtons }
 import ./planner { Planner }
 import ./store
@@ -11,47 +14,30 @@ import ./store
 table Screen | label: Str {
   plan       | "Plan"
   bench      | "Bench list"
-  equipment | "Equipment"
+  equipment  | "Equipment"
 }
 
 var screen = Screen.plan
+var shows_help = false
+
+fn run(command: Action) {
+  match command {
+    :undo => store.undo_change()
+    :redo => store.redo_change()
+    :help => @shows_help = true
+  }
+}
 
 view Page() {
-  <div class="app">
-    <header class="top-bar">
-      <h1><Icon name={icons.test_tubes}/><span>"Dilution Family Tree"</span></h1>
-      <tabs.Tabs
-        id="screens"
-        aria-label="Screens"
-        items={Screen.all}
-        selected={@screen}
-        on.select={@screen = value}
-      >
-        view label(it) { {it.label} }
-      </tabs.Tabs>
-      <div class="tools">
-        <PlanButtons on.switch={@screen = :plan}/>
-        <button
-          class="ghost icon"
-          aria-label="Undo"
-          disabled={not store.can_undo}
-          on.click={store.undo_change()}
-        >
-          <Icon name={icons.undo_2}/>
-        </button>
-        <button
-          class="ghost icon"
-          aria-label="Redo"
-          disabled={not store.can_redo}
-          on.click={store.redo_change()}
-        >
-          <Icon name={icons.redo_2}/>
-        </button>
-      </div>
-    </header>
+  var listener = shortcuts.Listener()
+
+  <div on.keydown={if @listener.press(event, help.commands) is some(command) { run(command) }}>
+    <TopBar/>
     <main>
       if store.is_unreadable {
-        <p class="alert warning" role="alert">"The plan that was saved in this browser couldn't be read, so this is the example."</p>
+        <p class="alert warning" role="alert">
+          "The plan that was saved in this browser couldn't be read, so this is the example."
+        </p>
       }
       <tabs.Panel id="screens">
         match @screen {
@@ -61,7 +47,37 @@ view Page() {
         }
       </tabs.Panel>
     </main>
+    if @shows_help { <Help on.close={@shows_help = false}/> }
     <tooltips.Tooltips/>
     <toasts.ToastList/>
   </div>
+}
+
+view TopBar() {
+  <header class="top-bar">
+    <h1><Icon name={icons.test_tubes}/><span>"Dilution Family Tree"</span></h1>
+    <tabs.Tabs
+      id="screens"
+      aria-label="Screens"
+      items={Screen.all}
+      selected={@screen}
+      on.select={@screen = value}
+    >
+      view label(it) { {it.label} }
+    </tabs.Tabs>
+    <div class="tools files"><PlanButtons on.switch={@screen = :plan}/></div>
+    <div class="tools">
+      <Tool label="Undo" disabled={not store.can_undo} on.click={run(:undo)}>
+        <Icon name={icons.undo_2}/>
+      </Tool>
+      <Tool label="Redo" disabled={not store.can_redo} on.click={run(:redo)}>
+        <Icon name={icons.redo_2}/>
+      </Tool>
+      <Tool label="Help" on.click={run(:help)}><Icon name={icons.info}/></Tool>
+    </div>
+  </header>
+}
+
+view Tool(label: Str, children: view(), ...button) {
+  <button class="ghost icon" aria-label={label} data-tip={label} ...>children()</button>
 }

@@ -8,3 +8,23 @@ test "a first visit shows the example, with two tubes to fix" {
   expect column(tab, "label").size == 9
   expect column(tab, "flag") == ["Transfer too small", "Transfer too small"]
 }
+
+test "the keys undo and redo, but leave a text field its own undo" {
+  tab = open_tab("/")
+  tab.click("Fix all")
+  tab.press_in("New tube", "control+z")
+  expect column(tab, "label").size == 12
+  tab.click("Plan")
+  tab.press("control+z")
+  expect column(tab, "label").size == 9
+  tab.press("control+shift+z")
+  expect column(tab, "label").size == 12
+}
+
+test "the help opens and closes" {
+  tab = open_tab("/")
+  tab.click("Help")
+  expect tab.is_visible("How it works")
+  tab.click("Close")
+  expect not tab.is_visible("How it works")
+}

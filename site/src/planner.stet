@@ -14,7 +14,10 @@ pub view Planner() {
       if store.steps.size > 1 { <FamilyMap/> }
       <section class="card">
         <header class="card-head">
-          <h2>"Tubes"</h2>
+          <hgroup>
+            <h2>"Tubes"</h2>
+            <p>"Each is under the one that it's made from. Drag to change that."</p>
+          </hgroup>
           <BatchButtons/>
         </header>
         <Outline/>
