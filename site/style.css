@@ -36,6 +36,19 @@
 .tools.files { margin-inline: auto -1.25rem }
 main { max-width: 88rem; margin: 0 auto; padding: 1.25rem 1.5rem 3rem }
 
+@media (width < 62rem) {
+  .top-bar { flex-wrap: wrap; gap: 0 0.5rem; padding: 0.35rem 0.75rem 0 }
+  .top-bar h1 { flex: 1 1 calc(100% - 9rem); font-size: 1rem }
+  .top-bar [role=tablist] { order: 1; border: none }
+  .tools.files { order: 2; margin-inline: auto 0 }
+  .tools.files button { padding-inline: 0.55rem }
+  main { padding: 0.75rem 0.75rem 2rem }
+}
+
+@media (width < 36rem) {
+  .card { padding: 0.75rem }
+}
+
 /* A dyed element has a --depth from 0, for the weakest tube, to 1 for the stock. */
 
 .dyed {

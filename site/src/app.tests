@@ -1,4 +1,4 @@
-import test_tabs { open_tab }
+import test_tabs { css, open_tab }
 import ./page_helpers { column }
 
 with test_tabs
@@ -27,4 +27,15 @@ test "the help opens and closes" {
   expect tab.is_visible("How it works")
   tab.click("Close")
   expect not tab.is_visible("How it works")
+}
+
+test "every screen fits a phone, where picking a tube brings its panel into sight" {
+  tab = open_tab("/")
+  tab.resize(360, 640)
+  tab.click("Detection limit")
+  expect tab.bounding_box(css(".inspector")).y < 320.0
+  for name in ["Bench list", "Equipment", "Plan"] {
+    tab.click(name)
+    expect not tab.overflows_horizontally(css("html"))
+  }
 }

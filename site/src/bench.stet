@@ -15,14 +15,8 @@ import ./worksheet
 
 // Nothing can be sorted or hidden, since parents have to come first and no step may be missed.
 fn column(field: Str, label: Str, numeric: Bool = false) -> data_table.Column {
-  data_table.column(
-    field,
-    label,
-    sortable: false,
-    numeric: numeric,
-    cell_class: "wrap",
-    searchable: false,
-  )
+  cell_class: HtmlName? = if field is "tube" | "source" { "wrap" } else { none }
+  data_table.column(field, label, sortable: false, numeric: numeric, cell_class: cell_class)
 }
 
 const one_page = data_table.Query { page_size: max_tubes }

@@ -73,3 +73,12 @@ test "a tube that was made is unticked if the plan now needs more of it" {
   tab.click("Undo")
   expect tab.is_checked("Made tube 1")
 }
+
+test "the last column fits on a sheet of paper, however long a name is" {
+  tab = open_lines(["{"Dye".repeat(20)}, 1 mM", "  {"Ann".repeat(20)}, 100 uM, 980"])
+  tab.click("Bench list")
+  tab.resize(700, 900)
+  tab.set_printing(true)
+  cell = tab.bounding_box(css("tbody td:last-child"))
+  expect tab.has_text(css("tbody td:last-child"), "±1.6%") and cell.x + cell.width <= 700.0
+}

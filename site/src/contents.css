@@ -8,11 +8,15 @@ h3 small { color: var(--muted-foreground); font-weight: 400 }
 .lip { stroke-width: 4 }
 .shine { stroke: white; stroke-width: 3; stroke-linecap: round; opacity: 0.45 }
 
+.contents { --stripe: color-mix(in srgb, var(--dye) 35%, #6fb4f2) }
 .spare { --band: color-mix(in srgb, var(--dye) 35%, var(--card)) }
 .own_use { --band: var(--dye) }
-.children { --band: #e0a126 }
+.children { --band: repeating-linear-gradient(135deg, var(--dye) 0 3px, var(--stripe) 0 5px) }
 .remainder { --band: #7c8698 }
-.band { fill: var(--band); transition: y 0.25s, height 0.25s }
+.band { transition: y 0.25s, height 0.25s }
+.band:not(.children) { fill: var(--band) }
+.stripe { fill: var(--dye) }
+.between-stripes { fill: var(--stripe) }
 .key { flex: none; width: 0.7rem; height: 0.7rem; border-radius: 3px; background: var(--band); box-shadow: inset 0 0 0 1px #0002 }
 
 dl { display: grid; grid-template-columns: minmax(0, 1fr); gap: 0.25rem; margin: 0; font-size: 0.9rem }

@@ -53,10 +53,21 @@ pub view Contents(at: Size, step: Step) {
   >
     <svg viewBox="0 0 56 126" aria-hidden="true">
       <clipPath id="inside-tube"><path d={glass}/></clipPath>
+      <pattern
+        id="stripes"
+        width="6"
+        height="6"
+        patternUnits="userSpaceOnUse"
+        patternTransform="rotate(45)"
+      >
+        <rect class="stripe" width="6" height="6"/>
+        <rect class="between-stripes" width="2" height="6"/>
+      </pattern>
       <g clip-path="url(#inside-tube)">
         for band in @bands {
           <rect
             class="band {band.purpose.name}"
+            fill="url(#stripes)"
             x="8"
             width="40"
             y={surface + band.top * liquid_height}

@@ -80,7 +80,7 @@ view Node(at: Size, step: Step, spot: Spot, ends_lane: Bool) {
     style.--depth={@depth}
     transform="translate({spot.x} {spot.y})"
     data-tip="{step.tube.name}, {store.plan.strength_text(step.tube.concentration)}"
-    on.click={store.select(step.tube.id)}
+    on.click={store.select_and_reveal(step.tube.id)}
   >
     <path d="M-9 -12 H9 q2 0 2 2 V2 a11 11 0 0 1 -22 0 V-10 q0 -2 2 -2 Z"/>
     <text class="mark" y="4">{dye.mark(at)}</text>

@@ -4,3 +4,7 @@ header :global(.swatch) { min-width: 2.1rem; height: 2.5rem; border-radius: 4px 
 hgroup { flex: 1; min-width: 0; overflow-wrap: anywhere }
 h2 { margin: 0; font-size: 1.15rem }
 hgroup p { margin: 0; font-size: 0.87rem }
+
+@media screen and (width >= 62rem) {
+  .inspector { position: sticky; top: 1rem; max-height: calc(100dvh - 2rem); overflow-y: auto }
+}

@@ -28,17 +28,26 @@ pub view PipetteDialog(original: Pipette?, on.close) {
       put(edit it.pipettes, original, pipette)
       it.pipettes.sort_by(each => each.most)
     })
+
     on.close()
   }
 
-  <FormDialog title={if original is none { "New pipette" } else { "Change a pipette" }} accept="Save" problem={@problem} on.submit={@problem = problem_with(() => save())} on.close={on.close()}>
+  <FormDialog
+    title={if original is none { "New pipette" } else { "Change a pipette" }}
+    accept="Save"
+    problem={@problem}
+    on.submit={@problem = problem_with(() => save())}
+    on.close={on.close()}
+  >
     <div class="field-grid">
       <label>"Name" <input autofocus placeholder="P10" value={edit @name}/></label>
       <label>"Tolerance, in %" <input inputmode="decimal" value={edit @tolerance}/></label>
       <label>"Smallest volume" <input placeholder="1 µL" value={edit @least}/></label>
       <label>"Largest volume" <input placeholder="10 µL" value={edit @most}/></label>
     </div>
-    <p class="muted">"The tolerance is a share of the largest volume, and that same error is allowed all through the range."</p>
+    <p class="muted">
+      "The tolerance is a share of the largest volume, and that same error is allowed all through the range."
+    </p>
   </FormDialog>
 }
 
@@ -54,10 +63,17 @@ pub view VesselDialog(original: Vessel?, on.close) {
       put(edit it.vessels, original, vessel)
       it.vessels.sort_by(each => each.capacity)
     })
+
     on.close()
   }
 
-  <FormDialog title={if original is none { "New vessel" } else { "Change a vessel" }} accept="Save" problem={@problem} on.submit={@problem = problem_with(() => save())} on.close={on.close()}>
+  <FormDialog
+    title={if original is none { "New vessel" } else { "Change a vessel" }}
+    accept="Save"
+    problem={@problem}
+    on.submit={@problem = problem_with(() => save())}
+    on.close={on.close()}
+  >
     <label>"Name" <input autofocus placeholder="PCR tube" value={edit @name}/></label>
     <div class="field-grid">
       <label>"Capacity" <input placeholder="200 µL" value={edit @capacity}/></label>

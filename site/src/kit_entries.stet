@@ -10,13 +10,22 @@ pub fn read_percent(text: Str) -> Percent {
 
 pub fn read_pipette(name: Str, least: Str, most: Str, tolerance: Str) -> Pipette {
   (low, high) = (read_volume(least), read_volume(most))
-  if low < nanoliter { fail Unreadable { reason: "The smallest volume has to be at least 1 nL." } }
-  if low > high { fail Unreadable { reason: "The smallest volume is more than the largest." } }
+  if low < nanoliter {
+    fail Unreadable { reason: "The smallest volume has to be at least 1 nL." }
+  }
+
+  if low > high {
+    fail Unreadable { reason: "The smallest volume is more than the largest." }
+  }
+
   Pipette { name: read_name(name), least: low, most: high, tolerance: read_percent(tolerance) }
 }
 
 pub fn read_vessel(name: Str, capacity: Str, remainder: Str) -> Vessel {
   (whole, left) = (read_volume(capacity), read_volume(remainder))
-  if left >= whole { fail Unreadable { reason: "The remainder has to be less than the capacity." } }
+  if left >= whole {
+    fail Unreadable { reason: "The remainder has to be less than the capacity." }
+  }
+
   Vessel { name: read_name(name), capacity: whole, remainder: left }
 }

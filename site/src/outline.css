@@ -1,4 +1,7 @@
-.outline { container-type: inline-size }
+.outline { container-type: inline-size; overflow-x: auto }
+
+/* A long chain scrolls sideways, so that its indent never pushes a figure out of its row. */
+.outline > :global(*) { min-width: calc(var(--levels) * 16px + var(--row-width, 35rem)) }
 .outline :global([role=treeitem]) { height: 2.5rem }
 .outline-head, .tube-line { display: flex; align-items: center; gap: 0.5rem }
 .tube-line { width: 100% }
@@ -13,7 +16,11 @@
 
 .name { display: flex; flex: 1; align-items: center; gap: 0.5rem; min-width: 0 }
 .label { overflow: hidden; font-weight: 500; text-overflow: ellipsis; white-space: nowrap }
-.flag { flex: none }
+
+/* Where there's little room, a badge gives up its words before the name does. */
+.badge { flex: 0 1000 auto; justify-content: start; min-width: 1.75rem }
+.badge :global(svg) { flex: none }
+.badge span { overflow: hidden; text-overflow: ellipsis }
 
 .figure {
   flex: none;
@@ -26,11 +33,8 @@
 .make { font-weight: 650 }
 .needed, .error { color: var(--muted-foreground) }
 
-@container (width < 46rem) {
-  .flag span { position: absolute; clip-path: inset(50%); width: 1px; overflow: hidden }
-}
-
-@container (width < 36rem) {
+@container (width < 42rem) {
+  .outline > :global(*) { --row-width: 16rem }
   .optional { display: none }
   .figure { min-width: 3.6rem }
 }

@@ -36,10 +36,10 @@ pub view Outline() {
     @content,
     selected: "{store.steps[store.selected].tube.id}",
     selects_branches: true,
-    on.select: store.select(value.to_int() else return),
+    on.select: store.select_and_reveal(value.to_int() else return),
   )
 
-  <div class="outline">
+  <div class="outline" style.--levels={store.steps.map(step => step.tube.depth).max() else 0}>
     <div class="outline-head" aria-hidden="true">
       <span class="name">"Tube"</span>
       <span class="figure">"Strength"</span>

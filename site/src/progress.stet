@@ -16,7 +16,9 @@ fn tick_for(step: Step) -> Text {
   "{step.tube.id} {step.tube.concentration} {store.steps[step.source].tube.id} {mix.transfer} {mix.diluent}"
 }
 
-pub fn is_made(at: Size) -> Bool { store.steps.get(at) is some(step) and @ticks.value.made.has(tick_for(step)) }
+pub fn is_made(at: Size) -> Bool {
+  store.steps.get(at) is some(step) and @ticks.value.made.has(tick_for(step))
+}
 
 pub live made_count = store.steps.count(step => @ticks.value.made.has(tick_for(step)))
 

@@ -42,7 +42,7 @@ pub view Status() {
       <p role="status">
         <strong>"{@flagged.size.with_noun("tube needs", "tubes need")} attention"</strong>
         for tube in @flagged[..min(@flagged.size, most_named)] {
-          <button class="link" on.click={store.select(tube.id)}>{tube.name}</button>
+          <button class="link" on.click={store.select_and_reveal(tube.id)}>{tube.name}</button>
         }
         if @flagged.size > most_named { <span>"and {@flagged.size - most_named} more"</span> }
       </p>

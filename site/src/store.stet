@@ -25,6 +25,12 @@ pub live selected = @plan.family.position_of(@selected_id else 0) else stock
 
 pub fn select(id: Int) { @selected_id = id }
 
+// On a narrow screen the tube's panel is below the outline, and may be out of sight.
+pub fn select_and_reveal(id: Int) {
+  select(id)
+  if Window.matches_media("(width < 62rem)") { Window.scroll_into_view("inspector") }
+}
+
 // Replaces the plan, as one step that can be undone.
 pub fn commit(next: Plan) {
   if next == @plan { return }
