@@ -71,3 +71,9 @@ test "a lower error limit flags the tubes that pass it" {
   tab.click("Plan")
   expect column(tab, "name")[1..3] == ["Ann", "Bo Imprecise"]
 }
+
+test "a double click removes one pipette" {
+  tab = open_equipment()
+  tab.double_click("Remove P200")
+  expect tab.texts(css(".details strong"))[..2] == ["P20", "P1000"]
+}

@@ -1,5 +1,5 @@
 import test_tabs { css }
-import ./page_helpers { column, enter, open_sample, outline_of, tube_row }
+import ./page_helpers { column, enter, open_lines, open_sample, outline_of, tube_row }
 
 with test_tabs
 
@@ -78,4 +78,12 @@ test "removing a tube hands its children to its parent" {
   expect tab.is_visible("Removed Ann. What was made from it is now made from Dye.")
   tab.click("Undo")
   expect outline_of(tab) == "Dye .Ann ..Bo .Cy"
+}
+
+test "a double click removes one tube, and a parent that's left with no purpose says so" {
+  tab = open_lines(["Dye, 1 mM", "  Ann, 500 uM", "    Bo, 50 uM, 180"])
+  expect column(tab, "name") == ["Dye", "Ann", "Bo"]
+  tab.click(tube_row("Bo"))
+  tab.double_click("Remove tube")
+  expect column(tab, "name") == ["Dye", "Ann Unused"]
 }

@@ -71,6 +71,12 @@ view TubeLine(at: Size, step: Step) {
           <span>{wording.flag_label(flag, step, store.plan.kit)}</span>
         </span>
       }
+      if at != stock and step.tube.own_use == 0 and step.recipe.for_children == 0 {
+        <span class="badge" data-tip="No volume is needed, and nothing is made from it.">
+          <Icon name={icons.circle_dashed}/>
+          <span>"Unused"</span>
+        </span>
+      }
     </span>
     <span class="figure strength">{store.plan.strength_text(step.tube.concentration)}</span>
     <span class="figure optional needed">
