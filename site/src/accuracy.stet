@@ -25,8 +25,8 @@ pub fn Accuracy.after(
   (dye_error, diluent_error) = (try transfer.error(), try diluent.error())
   (dye, rest) = (F64(mix.transfer), F64(mix.diluent))
 
-  // A little too much or too little of an undiluted liquid is still the same liquid.
-  if mix.diluent == 0 and share == 1.0 { return self }
+  // An empty tube adds no error, and nor does a little too much of an undiluted liquid.
+  if mix.transfer == 0 or (mix.diluent == 0 and share == 1.0) { return self }
 
   // The less diluent there is, the less that an error in either volume changes the strength.
   total = dye + rest

@@ -39,3 +39,17 @@ test "every screen fits a phone, where picking a tube brings its panel into sigh
     expect not tab.overflows_horizontally(css("html"))
   }
 }
+
+test "the plan can still be worked on when the browser's storage is full" {
+  tab = open_tab("/")
+  tab.set_storage_full(true)
+  tab.click("Fix all")
+  expect column(tab, "label").size == 12
+  tab.click("Undo")
+  expect column(tab, "label").size == 9
+}
+
+test "clicking and typing at random breaks nothing" {
+  set_time_limit(180s)
+  open_tab("/").run_random_steps(150)
+}

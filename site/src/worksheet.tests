@@ -75,3 +75,16 @@ test "following the list never runs a tube dry, or leaves it outside its worst e
 
   for i, step in steps { expect held[i] >= step.tube.own_use + step.recipe.remainder }
 }
+
+test "a tube with nothing in it adds no error" {
+  var plan = plan_from(["S, 1 mM", "  A, 100 uM"])
+  plan.kit.vessels[0].remainder = 0
+  expect steps_for(plan).map(errors_of) == ["0.00 0.00", "0.00 0.00"]
+}
+
+test "an error is a number, whatever the equipment" (sprouts: List<Sprout>, kit: Kit) {
+  for step in steps_for(Plan { ..grow(sprouts), kit }) {
+    known = step.accuracy else continue
+    expect 0.0 <= known.likely() <= known.worst() and known.worst().is_finite()
+  }
+}
