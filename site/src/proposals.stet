@@ -5,7 +5,7 @@ import ./family { Family, Tube, stock }
 import ./kit { Kit }
 import ./plan { Plan }
 import ./rounding
-import ./units { Concentration, Volume }
+import ./units { Concentration, Volume, microliter }
 import ./volumes
 import ./worksheet { Step }
 
@@ -80,7 +80,7 @@ pub fn larger_volumes(step: Step, kit: Kit) -> List<Change> {
     for pipette in kit.pipettes {
       for target in [pipette.least, pipette.most / 4, pipette.most / 2, pipette.most] {
         if not part < target <= part * most_growth { continue }
-        scaled = recipe.make.mul_div(target, part, :up) else continue
+        scaled = Volume.of(recipe.make.mul_div(target, part, :up) else continue) else continue
         if Volume.of(rounding.tidy_up(scaled)) is some(volume) { found.add(volume) }
       }
     }
@@ -112,12 +112,10 @@ fn chain_sources(plan: Plan, steps: [Step], at: Size) -> Set<Size> {
   Set.of([steps[at].source, stock, nearest])
 }
 
-// Every link dilutes by the same factor but the last, which can so be set to suit the tube. Each
-// takes a full or a half fill of the smallest pipette, which is exact and uses little dye.
+// Every link dilutes by the same factor but the last, which can so be set to suit the tube.
 fn chains_from(start: Concentration, length: Int, kit: Kit) -> Set<List<Link>> {
   var found = Set<List<Link>>()
-  finest = kit.pipettes.min_by(it => it.most) else return found
-  for portion in [finest.most, max(finest.most / 2, finest.least)] {
+  for portion in handy_portions(kit) {
     for usual in factors {
       for last in factors {
         found.add(chain(start, List.filled(length - 1, usual) + [last], portion) else continue)
@@ -126,6 +124,14 @@ fn chains_from(start: Concentration, length: Int, kit: Kit) -> Set<List<Link>> {
   }
 
   found
+}
+
+// A full or a half fill of a small pipette is exact, and uses little dye. The very smallest are
+// rough even when they're full, so one that holds under 10 µL is a last resort.
+fn handy_portions(kit: Kit) -> List<Volume> {
+  pipette = kit.pipettes.filter(it => it.most >= 10 * microliter).min_by(it => it.most)
+    else kit.pipettes.max_by(it => it.most) else return []
+  [pipette.most, max(pipette.most / 2, pipette.least)]
 }
 
 fn chain(start: Concentration, dilutions: [Int], portion: Volume) -> List<Link>? {

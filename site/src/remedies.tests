@@ -1,5 +1,6 @@
 import ./example
 import ./helpers { Sprout, grow, molar, plan_from, sketch, volume }
+import ./kit { Kit, Pipette }
 import ./proposals { Link }
 
 fn changes_for(plan: Plan, at: Size) -> List<Change> {
@@ -80,4 +81,21 @@ test "fixing leaves every experiment its tube, and spoils none" (sprouts: List<S
 
   added = after.filter(step => plan.family.position_of(step.tube.id) is none)
   expect added.all(step => step.flags is [] | [:imprecise])
+}
+
+test "a rough little pipette isn't used for intermediates if the next one is better" {
+  var plan = plan_from(["S, 1 mM", "  A, 1 nM, 980"])
+  plan.kit.pipettes.push(Pipette {
+    name: "P2",
+    least: volume("0.2"),
+    most: volume("2"),
+    tolerance: 4,
+  })
+
+  expect flagged_after_fixing(plan) == []
+  expect sketch(fix_all(plan)) == "S .Intermediate 1 ..Intermediate 2 ...A"
+}
+
+test "any equipment gets suggestions or none, without a panic" (sprout: Sprout, kit: Kit) {
+  _ = fix_all(Plan { ..grow([sprout]), kit })
 }
