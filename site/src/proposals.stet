@@ -130,7 +130,8 @@ fn chains_from(start: Concentration, length: Int, kit: Kit) -> Set<List<Link>> {
 // rough even when they're full, so one that holds under 10 µL is a last resort.
 fn handy_portions(kit: Kit) -> List<Volume> {
   pipette = kit.pipettes.filter(it => it.most >= 10 * microliter).min_by(it => it.most)
-    else kit.pipettes.max_by(it => it.most) else return []
+    else kit.pipettes.max_by(it => it.most)
+    else return []
   [pipette.most, max(pipette.most / 2, pipette.least)]
 }
 

@@ -22,6 +22,9 @@ pub spec fn holds_enough(recipe: Recipe, tube: Tube, drawn_by_children: Int) -> 
   recipe.for_children == drawn_by_children
     and recipe.remainder >= 0
     and (tube.remainder is none or tube.remainder == recipe.remainder)
+    and (tube.remainder is not none
+      or recipe.vessel is none
+      or recipe.vessel?.remainder == recipe.remainder)
     and recipe.make >= tube.own_use + drawn_by_children + recipe.remainder
     and recipe.mix.transfer + recipe.mix.diluent >= recipe.make
 }
@@ -132,12 +135,14 @@ fn choose_vessel(tube: Tube, for_children: Int, vessels: [Vessel]) -> (Vessel?, 
 }
 
 // Rounding to the pipettes' dials leaves a tube within 1% of the concentration on its label. That
-// can't be said of a transfer under a nanoliter, which no pipette may measure.
+// can't be said of a transfer under a nanoliter, which is always flagged, so it mustn't be
+// rounded away to nothing.
 pub spec fn is_true_to_label(mix: Mix, label: Int, source: Int) -> Bool {
   dye = mix.transfer * source
   wanted = (mix.transfer + mix.diluent) * label
   mix.transfer >= 0
     and mix.diluent >= 0
+    and (mix.transfer > 0 or mix.diluent == 0)
     and (mix.transfer < nanoliter or 99 * wanted <= 100 * dye <= 101 * wanted)
 }
 
@@ -145,9 +150,6 @@ pub fn mix_for(make: Int, wanted: Concentration, source: Concentration) -> Mix {
   require make >= 0 and wanted <= source
   claim result.transfer + result.diluent >= make
   claim is_true_to_label(result, wanted, source)
-
-  // A transfer is never rounded away, which would hide it from being flagged.
-  claim make == 0 or result.transfer > 0
 
   exact = Int(i128(make) * wanted / source)
   transfer = min(max(rounding.dial_nearest(exact), 1), make)
