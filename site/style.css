@@ -94,7 +94,14 @@ main { max-width: 88rem; margin: 0 auto; padding: 1.25rem 1.5rem 3rem }
 .form-dialog { width: min(32rem, 100vw - 2rem) }
 .form-dialog textarea { min-height: 9rem; max-height: 50vh }
 
-.card-head { display: flex; flex-wrap: wrap; align-items: center; gap: 0.25rem; margin-bottom: 0.6rem }
+.card-head {
+  display: flex;
+  flex-wrap: wrap;
+  align-items: center;
+  gap: 0.25rem;
+  margin-bottom: 0.6rem;
+}
+
 .card-head :is(h2, h3) { margin: 0 auto 0 0; font-size: 1.05rem }
 .card-head hgroup { flex: 1 1 18rem }
 .card-head p { margin: 0; font-size: 0.87rem }

@@ -44,4 +44,4 @@ fn strength(dye: F64, rest: F64) -> F64 {
 }
 
 // Writes a share such as 0.0123 as "±1.2%".
-pub fn error_text(share: F64) -> Text { "±{(share * 100.0).to_fixed(1)}%" }
+pub fn error_text(share: F64, places: Int = 1) -> Text { "±{(share * 100.0).to_fixed(places)}%" }

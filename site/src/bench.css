@@ -10,7 +10,15 @@
 .labeled { display: flex; align-items: center; gap: 0.6rem; overflow-wrap: anywhere }
 .figure { display: grid; line-height: 1.35 }
 .figure small { color: var(--muted-foreground) }
-.figure .warnings { display: flex; gap: 0.3rem; max-width: 21rem; color: var(--bad); font-weight: 500 }
+
+.figure .warnings {
+  display: flex;
+  gap: 0.3rem;
+  max-width: 21rem;
+  color: var(--bad);
+  font-weight: 500;
+}
+
 .warnings :global(svg) { flex: none; margin-top: 0.1em }
 .amount { font-variant-numeric: tabular-nums; white-space: nowrap }
 .large { min-width: 4.8em; font-size: 1.08rem }
@@ -18,7 +26,11 @@
 
 .labeled input { flex: none; width: 1.25rem; height: 1.25rem; margin: 0 }
 label.labeled { font-weight: 400 }
-.bench :global(tr):has(.made) { --row-background: color-mix(in srgb, var(--good) 10%, var(--background)) }
+
+.bench :global(tr):has(.made) {
+  --row-background: color-mix(in srgb, var(--good) 10%, var(--background));
+}
+
 .made strong { text-decoration: line-through }
 .tally progress { flex: 1; width: auto }
 

@@ -85,7 +85,9 @@ view Supplies() {
     </div>
     <div>
       <dt>"Largest likely error"</dt>
-      <dd>{worksheet.largest_error(store.steps).map(accuracy.error_text) else "unknown"}</dd>
+      <dd>
+        {worksheet.largest_error(store.steps).map(it => accuracy.error_text(it)) else "unknown"}
+      </dd>
     </div>
     <div class="vessels">
       <dt>"Set out"</dt>

@@ -1,4 +1,12 @@
-.contents { display: flex; align-items: center; gap: 1.1rem; margin: 0; padding: 0.9rem 0 0; border-top: 1px solid var(--border) }
+.contents {
+  display: flex;
+  align-items: center;
+  gap: 1.1rem;
+  margin: 0;
+  padding: 0.9rem 0 0;
+  border-top: 1px solid var(--border);
+}
+
 .contents > div { flex: 1; min-width: 0 }
 svg { flex: none; width: 3.7rem; height: auto }
 h3 { margin: 0 0 0.4rem; font-size: 1.05rem }
@@ -17,11 +25,36 @@ h3 small { color: var(--muted-foreground); font-weight: 400 }
 .band:not(.children) { fill: var(--band) }
 .stripe { fill: var(--dye) }
 .between-stripes { fill: var(--stripe) }
-.key { flex: none; width: 0.7rem; height: 0.7rem; border-radius: 3px; background: var(--band); box-shadow: inset 0 0 0 1px #0002 }
 
-dl { display: grid; grid-template-columns: minmax(0, 1fr); gap: 0.25rem; margin: 0; font-size: 0.9rem }
+.key {
+  flex: none;
+  width: 0.7rem;
+  height: 0.7rem;
+  border-radius: 3px;
+  background: var(--band);
+  box-shadow: inset 0 0 0 1px #0002;
+}
+
+dl {
+  display: grid;
+  grid-template-columns: minmax(0, 1fr);
+  gap: 0.25rem;
+  margin: 0;
+  font-size: 0.9rem;
+}
+
 dl > div { display: flex; justify-content: space-between; gap: 0.75rem }
-dt { display: flex; align-items: baseline; gap: 0 0.45rem; min-width: 0; color: inherit; font-weight: 400; overflow-wrap: anywhere }
+
+dt {
+  display: flex;
+  align-items: baseline;
+  gap: 0 0.45rem;
+  min-width: 0;
+  color: inherit;
+  font-weight: 400;
+  overflow-wrap: anywhere;
+}
+
 dt small { color: var(--muted-foreground) }
 dd { margin: 0; font-variant-numeric: tabular-nums; font-weight: 600; white-space: nowrap }
 

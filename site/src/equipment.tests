@@ -70,6 +70,8 @@ test "a lower error limit flags the tubes that pass it" {
   enter(tab, "Error limit", "2")
   tab.click("Plan")
   expect column(tab, "name")[1..3] == ["Ann", "Bo Imprecise"]
+  tab.click("Bo")
+  expect tab.is_visible("The likely error is ±2.12%, and your limit is ±2%.")
 }
 
 test "a double click removes one pipette" {

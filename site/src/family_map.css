@@ -3,7 +3,12 @@ svg { display: block; width: 100%; min-width: 42rem; height: auto }
 text { fill: var(--muted-foreground); font-size: 11px; text-anchor: middle }
 .grid { stroke: var(--border) }
 
-.edge path { fill: none; stroke: color-mix(in srgb, var(--muted-foreground) 55%, var(--card)); stroke-width: 1.5 }
+.edge path {
+  fill: none;
+  stroke: color-mix(in srgb, var(--muted-foreground) 55%, var(--card));
+  stroke-width: 1.5;
+}
+
 .edge text { paint-order: stroke; stroke: var(--card); stroke-width: 4 }
 .edge.lit path { stroke: var(--primary-text); stroke-width: 2.5 }
 .edge.flagged path { stroke: var(--bad); stroke-dasharray: 5 4 }

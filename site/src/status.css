@@ -12,5 +12,21 @@
 
 .flagged { --tone: var(--bad) }
 .plan-status > :global(svg) { flex: none; color: var(--tone) }
-p { display: flex; flex: 1; flex-wrap: wrap; align-items: baseline; gap: 0 0.9rem; min-width: 0; margin: 0 }
-.link { display: block; max-width: 12rem; overflow: hidden; text-overflow: ellipsis; white-space: nowrap }
+
+p {
+  display: flex;
+  flex: 1;
+  flex-wrap: wrap;
+  align-items: baseline;
+  gap: 0 0.9rem;
+  min-width: 0;
+  margin: 0;
+}
+
+.link {
+  display: block;
+  max-width: 12rem;
+  overflow: hidden;
+  text-overflow: ellipsis;
+  white-space: nowrap;
+}

@@ -45,7 +45,11 @@ pub fn flag_sentence(flag: Flag, step: Step, plan: Plan) -> Text {
       step.diluent,
     )
     :no_vessel => "None of your vessels holds {volume_text(recipe.make)}."
-    :imprecise => "The likely error is {likely_text(step)}, and your limit is ±{percent_text(plan.kit.error_limit)}%."
+    :imprecise => {
+      // With one decimal, an error that's just over the limit would seem to equal it.
+      likely = step.accuracy.map(it => error_text(it.likely(), places: 2)) else "unknown"
+      "The likely error is {likely}, and your limit is ±{percent_text(plan.kit.error_limit)}%."
+    }
     :stock_short =>
       "You need {volume_text(recipe.make)}, and have {volume_text(plan.stock_on_hand else 0)}."
   }
