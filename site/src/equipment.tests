@@ -79,3 +79,10 @@ test "a double click removes one pipette" {
   tab.double_click("Remove P200")
   expect tab.texts(css(".details strong"))[..2] == ["P20", "P1000"]
 }
+
+test "a pipette's bar shows its part of the whole range" {
+  tab = open_equipment()
+
+  // 2 µL to 25 mL is 4.1 powers of ten, and the P200 has the second of them.
+  expect tab.attribute(css("li:nth-child(2) .range span"), "style") == "left: 24%; right: 51%;"
+}

@@ -17,7 +17,6 @@ fn tampered() -> Text {
 test "a new plan takes its kind of unit from its stock, and can be undone" {
   tab = open_sample()
   tab.click("Bench list")
-  tab.click("Made tube 1")
   tab.click("New plan")
   tab.type("Stock name", "Eosin")
   enter(tab, "Stock concentration", "2")
@@ -62,4 +61,13 @@ test "the page says so if the browser's own copy breaks the rules" {
   tab.store(:local, "plan", tampered())
   tab.reload()
   expect tab.has_text(role(:alert), "couldn't be read") and column(tab, "label").size == 9
+}
+
+test "a plan that's opened starts with no ticks, even if it was made before" {
+  tab = open_sample()
+  tab.click("Save a copy")
+  tab.click("Bench list")
+  tab.click("Made tube 1")
+  open_text(tab, tab.downloads()[0].text())
+  expect tab.is_visible("Opened the plan.") and not tab.is_checked("Made tube 1")
 }
