@@ -1,5 +1,5 @@
 .family-map { max-height: 19rem; margin: 0; padding: 0.8rem 0.6rem 0.6rem; overflow: auto }
-svg { display: block; width: 100%; min-width: 42rem; height: auto }
+svg { display: block; width: 100%; min-width: 34rem; height: auto }
 text { fill: var(--muted-foreground); font-size: 11px; text-anchor: middle }
 .grid { stroke: var(--border) }
 
