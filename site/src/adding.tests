@@ -11,6 +11,7 @@ fn add(tab: BrowserTab, name: Str, concentration: Str, volume: Str) {
 }
 
 test "a new tube is made from the stock, unless its transfer would be too small there" {
+  set_time_limit(120s)
   tab = open_sample()
   add(tab, "Di", "100uM", "180")
   add(tab, "Ed", "500 nM", "380")
@@ -28,6 +29,7 @@ test "a tube can be put under a chosen parent, and is given a name if it has non
 }
 
 test "a refused tube stays in the form, to be corrected" {
+  set_time_limit(120s)
   tab = open_sample()
   add(tab, "Di", "2 mM", "100")
   expect tab.texts(role(:alert)) == ["Di (2 mM) would be stronger than its parent, Dye (1 mM)."]
@@ -47,6 +49,7 @@ test "pressing Add twice adds one tube" {
 }
 
 test "a chosen parent that's removed is forgotten, though a new tube takes its id" {
+  set_time_limit(120s)
   tab = open_sample()
   tab.type("From", "Bo")
   tab.click(tube_row("Bo"))

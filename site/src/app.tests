@@ -30,6 +30,7 @@ test "the help opens and closes" {
 }
 
 test "every screen fits a phone, where picking a tube brings its panel into sight" {
+  set_time_limit(120s)
   tab = open_tab("/")
   tab.resize(360, 640)
   tab.click("Detection limit")

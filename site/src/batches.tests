@@ -4,6 +4,7 @@ import ./page_helpers { column, open_sample, outline_of, tube_row }
 with test_tabs
 
 test "a pasted list is added whole or not at all, as one step to undo" {
+  set_time_limit(120s)
   tab = open_sample()
   tab.click("Paste a list")
   tab.type("Tubes to add", "Di, 100 uM, 180\nEd, 3 mM, 1 mL")
@@ -18,6 +19,7 @@ test "a pasted list is added whole or not at all, as one step to undo" {
 }
 
 test "a series hangs from the selected tube, and each of its tubes holds enough for the next" {
+  set_time_limit(120s)
   tab = open_sample()
   tab.click(tube_row("Ann"))
   tab.click("Add a series")

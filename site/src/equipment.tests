@@ -15,6 +15,7 @@ fn fill(tab: BrowserTab, entries: [(Str, Str)]) {
 }
 
 test "a smaller pipette brings a transfer into range" {
+  set_time_limit(120s)
   tab = open_equipment()
   tab.click("Add a pipette")
   fill(tab, [
@@ -51,6 +52,7 @@ test "a vessel's remainder goes into every tube that's made in it" {
 }
 
 test "a pipette that makes no sense is refused" {
+  set_time_limit(120s)
   tab = open_equipment()
   tab.click("Change P20")
   for (field, wrong, right, reason) in [

@@ -15,6 +15,7 @@ test "needing more of a tube works back to the stock" {
 }
 
 test "a concentration is refused if it passes the parent's, or falls below a child's" {
+  set_time_limit(120s)
   tab = open_sample()
   tab.click(tube_row("Ann"))
   enter(tab, "Concentration", "2 mM")

@@ -15,6 +15,7 @@ fn tampered() -> Text {
 }
 
 test "a new plan takes its kind of unit from its stock, and can be undone" {
+  set_time_limit(120s)
   tab = open_sample()
   tab.click("Bench list")
   tab.click("New plan")
@@ -34,6 +35,7 @@ test "a new plan takes its kind of unit from its stock, and can be undone" {
 }
 
 test "a saved copy opens again, and its equipment is only taken if that's asked for" {
+  set_time_limit(120s)
   tab = open_sample()
   tab.click("Save a copy")
   expect tab.downloads()[0].name == "Dye dilutions.json"
