@@ -26,7 +26,10 @@ pub data Tube {
 // `parents[i]` is the position of the tube that `tubes[i]` is made from. The stock's is its own.
 pub type Family { pub readonly tubes: List<Tube>, pub readonly parents: List<Size> }
   claim 1 <= @tubes.size <= max_tubes and @parents.size == @tubes.size and @parents[stock] == stock
+  claim @tubes[stock].depth == 0
   claim every i in 1..@tubes.size { is_indented_under(@tubes, i, @parents[i]) }
+  // Ticks, the selection and suggestions all find a tube by its id.
+  claim @tubes.all_distinct(tube => tube.id)
   // No tube is stronger than its parent.
   claim every i in 1..@tubes.size { @tubes[i].concentration <= @tubes[@parents[i]].concentration }
 
@@ -35,6 +38,18 @@ spec fn is_indented_under(tubes: [Tube], child: Int, parent: Int) -> Bool {
   0 <= parent < child < tubes.size
     and tubes[parent].depth + 1 == tubes[child].depth
     and every between in parent + 1..child { tubes[between].depth >= tubes[child].depth }
+}
+
+spec fn is_good_outline(tubes: [Tube]) -> Bool {
+  1 <= tubes.size <= max_tubes
+    and tubes[stock].depth == 0
+    and tubes.all_distinct(tube => tube.id)
+    and every child in 1..tubes.size {
+      any parent in 0..child {
+        is_indented_under(tubes, child, parent)
+          and tubes[child].concentration <= tubes[parent].concentration
+      }
+    }
 }
 
 pub type Refusal =
@@ -46,6 +61,7 @@ pub type Refusal =
 
 pub fn Family.of(take tubes: List<Tube>) -> Family {
   claim if succeeds { result.tubes == old tubes }
+  claim if is_good_outline(old tubes) { succeeds }
 
   if tubes.size > max_tubes { fail Refusal.too_many_tubes }
   if tubes.is_empty() or tubes[stock].depth != 0 { fail Refusal.not_an_outline }
@@ -75,7 +91,12 @@ pub Family is StandIn {
   }
 }
 
-pub fn Family.position_of(self, id: Int) -> Size? { @tubes.find_where(tube => tube.id == id) }
+pub fn Family.position_of(self, id: Int) -> Size? {
+  claim every i, tube in @tubes { (result == i) == (tube.id == id) }
+  claim if result is some(at) { at < @tubes.size }
+
+  @tubes.find_where(tube => tube.id == id)
+}
 
 pub fn Family.parent_of(self, at: Size) -> read Tube { @tubes[@parents[at]] }
 
@@ -111,6 +132,8 @@ pub fn Family.possible_parents(self, at: Size) -> List<Size> {
 
 // The lowest id that no tube has.
 pub fn Family.unused_id(self) -> TubeId {
+  claim every tube in @tubes { tube.id != result }
+
   used = Set.of(@tubes.map(tube => tube.id))
   var id: TubeId = 1
   while used.has(id) { id += 1 }

@@ -73,3 +73,13 @@ test "a plan that's opened starts with no ticks, even if it was made before" {
   open_text(tab, tab.downloads()[0].text())
   expect tab.is_visible("Opened the plan.") and not tab.is_checked("Made tube 1")
 }
+
+test "a file in which two tubes share an id isn't opened" {
+  tab = open_sample()
+  text = json.encode(plan_from(["Dye, 1 mM", "  Di, 100 uM", "  Ed, 100 uM"]))
+  open_text(tab, text.replace(`"id":3`, `"id":2`))
+  expect tab.is_visible("That file isn't a plan that this page can use.")
+  expect outline_of(tab) == "Dye .Ann ..Bo .Cy"
+  open_text(tab, text)
+  expect outline_of(tab) == "Dye .Di .Ed"
+}
