@@ -7,6 +7,9 @@ import ./units { Concentration, nanoliter }
 // What goes into a tube: `transfer` comes from its parent, and `diluent` makes up the rest.
 pub data Mix { transfer: Int, diluent: Int }
 
+// Each part is rounded to a pipette's dial, so this can be a little more than was asked for.
+pub fn Mix.total(self) -> Int { @transfer + @diluent }
+
 pub data Recipe {
   // The volume to make. For the stock, it's the volume to have ready.
   make: Int,
@@ -29,6 +32,12 @@ pub spec fn holds_enough(recipe: Recipe, tube: Tube, drawn_by_children: Int) -> 
     and recipe.mix.transfer + recipe.mix.diluent >= recipe.make
 }
 
+// All that's poured into a tube goes into its vessel, which is one of those that are listed.
+pub spec fn fits_its_vessel(recipe: Recipe, vessels: [Vessel]) -> Bool {
+  vessel = recipe.vessel else return true
+  vessels.has(vessel) and recipe.mix.transfer + recipe.mix.diluent <= vessel.capacity
+}
+
 // What the tubes from `first` on take out of the one at `parent`.
 pub spec fn drawn_from(parent: Int, first: Int, family: Family, recipes: [Recipe]) -> Int {
   range_list(first, recipes.size)
@@ -44,6 +53,7 @@ pub fn work_back(family: Family, vessels: [Vessel]) -> List<Recipe> {
     holds_enough(result[i], tube, drawn_from(i, 1, family, result))
   }
 
+  claim every i in 1..result.size { fits_its_vessel(result[i], vessels) }
   claim every i in 1..result.size {
     is_true_to_label(
       result[i].mix,
@@ -95,8 +105,9 @@ fn recipe_for(tube: Tube, source: Concentration, for_children: Int, vessels: [Ve
   require tube.concentration <= source and for_children >= 0
   claim holds_enough(result, tube, for_children) and result.mix.transfer >= 0
   claim is_true_to_label(result.mix, tube.concentration, source)
+  claim fits_its_vessel(result, vessels)
 
-  (vessel, remainder) = choose_vessel(tube, for_children, vessels)
+  (vessel, remainder) = choose_vessel(tube, source, for_children, vessels)
   make = volume_to_make(tube, for_children, remainder)
   Recipe { make, mix: mix_for(make, tube.concentration, source), for_children, remainder, vessel }
 }
@@ -106,7 +117,7 @@ fn stock_recipe(tube: Tube, for_children: Int, vessels: [Vessel]) -> Recipe {
   require for_children >= 0
   claim holds_enough(result, tube, for_children)
 
-  (vessel, remainder) = choose_vessel(tube, for_children, vessels)
+  (vessel, remainder) = choose_vessel(tube, tube.concentration, for_children, vessels)
   make = rounding.dial_up(tube.own_use + for_children + remainder)
   Recipe { make, mix: Mix { transfer: make, diluent: 0 }, for_children, remainder, vessel }
 }
@@ -119,19 +130,32 @@ fn volume_to_make(tube: Tube, for_children: Int, remainder: Int) -> Int {
 
 // Returns the smallest vessel that's large enough, and what will be left in the bottom. A larger
 // vessel usually keeps more, so each is tried with its own remainder.
-fn choose_vessel(tube: Tube, for_children: Int, vessels: [Vessel]) -> (Vessel?, Int) {
-  require for_children >= 0
+fn choose_vessel(
+  tube: Tube,
+  source: Concentration,
+  for_children: Int,
+  vessels: [Vessel],
+) -> (Vessel?, Int) {
+  require tube.concentration <= source and for_children >= 0
   claim result.1 >= 0 and (tube.remainder is none or tube.remainder == result.1)
   claim if result.0 is some(vessel) { result.1 == (tube.remainder else vessel.remainder) }
 
-  smallest = vessels
-    .filter(
-      it => volume_to_make(tube, for_children, tube.remainder else it.remainder) <= it.capacity
-    )
-    .min_by(it => it.capacity)
+  smallest =
+    vessels.filter(it => has_room(it, tube, source, for_children)).min_by(it => it.capacity)
   if smallest is some(vessel) { return (vessel, tube.remainder else vessel.remainder) }
 
   (none, tube.remainder else vessels.map(it => it.remainder).max() else 0)
+}
+
+fn has_room(vessel: Vessel, tube: Tube, source: Concentration, for_children: Int) -> Bool {
+  require tube.concentration <= source and for_children >= 0
+
+  make = volume_to_make(tube, for_children, tube.remainder else vessel.remainder)
+  if make > vessel.capacity { return false }
+
+  // The mix comes to at most 0.5% more, so it only has to be worked out near the brim.
+  201 * make <= 200 * vessel.capacity
+    or mix_for(make, tube.concentration, source).total() <= vessel.capacity
 }
 
 // Rounding to the pipettes' dials leaves a tube within 1% of the concentration on its label. That
@@ -149,6 +173,7 @@ pub spec fn is_true_to_label(mix: Mix, label: Int, source: Int) -> Bool {
 pub fn mix_for(make: Int, wanted: Concentration, source: Concentration) -> Mix {
   require make >= 0 and wanted <= source
   claim result.transfer + result.diluent >= make
+  claim 200 * (result.transfer + result.diluent) <= 201 * make
   claim is_true_to_label(result, wanted, source)
 
   exact = Int(i128(make) * wanted / source)

@@ -34,10 +34,17 @@ test "both volumes can be set on a dial" {
 }
 
 test "a tube that outgrows its vessel gets the next one's remainder" {
-  recipes = recipes_for(["S, 1 mM", "  A, 1 uM, 1480", "  B, 1 uM, 1481", "  C, 1 uM, 246 mL"])
+  recipes = recipes_for(["S, 1 mM", "  A, 100 uM, 1480", "  B, 1 uM, 1481", "  C, 1 uM, 246 mL"])
   expect recipes[1..].map(it => it.vessel?.name else "none")
     == ["1.5 mL microtube", "5 mL tube", "none"]
   expect recipes[1..].map(it => volume_text(it.remainder)) == ["20 µL", "50 µL", "5 mL"]
+}
+
+test "a mix that rounding would take over the brim gets the next vessel" {
+  // At 1.5 mL these would be 4.5 + 1496 µL and 1.5 + 1499 µL.
+  recipes = recipes_for(["S, 10 mM", "  A, 30 uM, 1480", "  B, 10 uM, 1480"])
+  expect recipes[1..].map(it => it.vessel?.name else "none") == ["5 mL tube", "5 mL tube"]
+  expect recipes[1..].map(summary) == ["1.6 mL, 4.8 µL, 1596 µL", "1.6 mL, 1.6 µL, 1599 µL"]
 }
 
 test "a tube can have its own remainder, and a least volume" {

@@ -44,7 +44,7 @@ pub fn flag_sentence(flag: Flag, step: Step, plan: Plan) -> Text {
       misfit(recipe.mix.diluent, plan.kit),
       step.diluent,
     )
-    :no_vessel => "None of your vessels holds {volume_text(recipe.make)}."
+    :no_vessel => "None of your vessels holds {volume_text(recipe.mix.total())}."
     :imprecise => {
       // With one decimal, an error that's just over the limit would seem to equal it.
       likely = step.accuracy.map(it => error_text(it.likely(), places: 2)) else "unknown"

@@ -4,7 +4,7 @@ import ./family { Tube, stock }
 import ./kit { Kit, Measure }
 import ./plan { Plan }
 import ./units { Concentration }
-import ./volumes { Recipe, drawn_from, holds_enough, is_true_to_label }
+import ./volumes { Recipe, drawn_from, fits_its_vessel, holds_enough, is_true_to_label }
 
 pub type Flag = transfer_out_of_range | diluent_out_of_range | no_vessel | imprecise | stock_short
 
@@ -27,6 +27,7 @@ spec fn is_out_of_range(volume: Int, kit: Kit) -> Bool {
 spec fn is_flagged_rightly(step: Step, kit: Kit) -> Bool {
   step.flags.has(:transfer_out_of_range) == is_out_of_range(step.recipe.mix.transfer, kit)
     and step.flags.has(:diluent_out_of_range) == is_out_of_range(step.recipe.mix.diluent, kit)
+    and step.flags.has(:no_vessel) == (step.recipe.vessel is none)
 }
 
 // Returns a step for each tube, in the order to make them, which is also the outline's.
@@ -41,8 +42,12 @@ pub fn steps_for(plan: Plan) -> List<Step> {
   // The bench list makes parents before children.
   claim every i in 1..result.size { result[i].source < i }
 
-  // A volume is flagged if it's outside every pipette's range, and only then.
+  // A volume is flagged if it's outside every pipette's range, and a tube if it has no vessel, and
+  // only then.
   claim every i in 1..result.size { is_flagged_rightly(result[i], plan.kit) }
+
+  // No tube overflows without a warning.
+  claim every i in 1..result.size { fits_its_vessel(result[i].recipe, plan.kit.vessels) }
 
   // Nobody runs out partway through, and no tube is mixed to the wrong strength.
   claim every i, step in result {

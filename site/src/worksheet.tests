@@ -1,4 +1,5 @@
 import ./helpers { Sprout, grow, plan_from, volume }
+import ./wording
 
 fn flags_of(plan: Plan) -> List<List<Flag>> { steps_for(plan).map(step => step.flags) }
 
@@ -26,6 +27,13 @@ test "each kind of trouble is flagged, on the tube that has it" {
     [:diluent_out_of_range, :no_vessel],
     [:imprecise],
   ]
+}
+
+test "a mix that rounding takes over the largest vessel's brim is flagged" {
+  plan = plan_from(["S, 1 mM", "  A, 100 uM, 245 mL", "  B, 1 uM, 245 mL"])
+  expect flags_of(plan).map(flags => flags.has(:no_vessel)) == [false, false, true]
+  expect wording.flag_sentence(:no_vessel, steps_for(plan)[2], plan)
+    == "None of your vessels holds 250.25 mL."
 }
 
 test "the stock is short only if there's less than is drawn, with its remainder" {
