@@ -21,15 +21,55 @@ pub data Recipe {
 }
 
 // The rule for one tube, in terms of what's poured in and what's drawn out.
-pub spec fn holds_enough(recipe: Recipe, tube: Tube, drawn_by_children: Int) -> Bool {
+pub spec fn holds_enough(
+  recipe: Recipe,
+  tube: Tube,
+  drawn_by_children: Int,
+  vessels: [Vessel],
+) -> Bool {
   recipe.for_children == drawn_by_children
-    and recipe.remainder >= 0
-    and (tube.remainder is none or tube.remainder == recipe.remainder)
-    and (tube.remainder is not none
-      or recipe.vessel is none
-      or recipe.vessel?.remainder == recipe.remainder)
+    and has_right_remainder(recipe, tube, vessels)
     and recipe.make >= tube.own_use + drawn_by_children + recipe.remainder
     and recipe.mix.transfer + recipe.mix.diluent >= recipe.make
+}
+
+// The remainder is the tube's own, or else its vessel's. A tube that fits in no vessel is allowed
+// the most that any of them keeps.
+spec fn has_right_remainder(recipe: Recipe, tube: Tube, vessels: [Vessel]) -> Bool {
+  if tube.remainder is some(own) { return recipe.remainder == own }
+  if recipe.vessel is some(vessel) {
+    return vessels.has(vessel) and recipe.remainder == vessel.remainder
+  }
+
+  if vessels.is_empty() { return recipe.remainder == 0 }
+
+  vessels.all(it => it.remainder <= recipe.remainder)
+    and vessels.any(it => it.remainder == recipe.remainder)
+}
+
+// "Make at least" is honored. Beyond that, rounding adds no more than a tenth to what's needed, and
+// no more than 0.5% to what's listed.
+pub spec fn makes_what_was_asked(recipe: Recipe, tube: Tube) -> Bool {
+  needed = tube.own_use + recipe.for_children + recipe.remainder
+  recipe.make >= tube.at_least
+    and (recipe.make == tube.at_least or 10 * recipe.make <= 11 * needed)
+    and 200 * (recipe.mix.transfer + recipe.mix.diluent) <= 201 * recipe.make
+}
+
+// The stock to have ready is within 0.5% of what's needed, so a shortage is no false alarm.
+pub spec fn is_just_enough_stock(recipe: Recipe, tube: Tube) -> Bool {
+  200 * recipe.make <= 201 * (tube.own_use + recipe.for_children + recipe.remainder)
+}
+
+// A vessel with 11% to spare is large enough however the volumes are rounded. So the tube gets that
+// one or a smaller one, and isn't flagged for having none.
+pub spec fn passes_over_no_vessel(recipe: Recipe, tube: Tube, vessels: [Vessel]) -> Bool {
+  every other in vessels {
+    needed = tube.own_use + recipe.for_children + (tube.remainder else other.remainder)
+    if 111 * max(needed, tube.at_least) <= 100 * other.capacity {
+      recipe.vessel is some(chosen) and chosen.capacity <= other.capacity
+    }
+  }
 }
 
 // All that's poured into a tube goes into its vessel, which is one of those that are listed.
@@ -50,8 +90,12 @@ pub fn work_back(family: Family, vessels: [Vessel]) -> List<Recipe> {
 
   // Every tube holds enough for its own use, all its children and its unusable remainder.
   claim every i, tube in family.tubes {
-    holds_enough(result[i], tube, drawn_from(i, 1, family, result))
+    holds_enough(result[i], tube, drawn_from(i, 1, family, result), vessels)
   }
+
+  claim every i, tube in family.tubes { passes_over_no_vessel(result[i], tube, vessels) }
+  claim every i in 1..result.size { makes_what_was_asked(result[i], family.tubes[i]) }
+  claim is_just_enough_stock(result[stock], family.tubes[stock])
 
   claim every i in 1..result.size { fits_its_vessel(result[i], vessels) }
   claim every i in 1..result.size {
@@ -69,7 +113,7 @@ pub fn work_back(family: Family, vessels: [Vessel]) -> List<Recipe> {
     invariant every k in 0..count { drawn[k] == drawn_from(k, i, family, recipes) }
 
     // A tube's children all come after it, so its own recipe is final once it's been reached.
-    invariant every k in i..count { holds_enough(recipes[k], family.tubes[k], drawn[k]) }
+    invariant every k in i..count { holds_enough(recipes[k], family.tubes[k], drawn[k], vessels) }
 
     spec before = recipes
     spec drawn_before = drawn
@@ -77,8 +121,8 @@ pub fn work_back(family: Family, vessels: [Vessel]) -> List<Recipe> {
     recipes[i] = recipe_for(family.tubes[i], family.parent_of(i).concentration, drawn[i], vessels)
     drawn[family.parents[i]] += recipes[i].mix.transfer
     prove every k in i..count { drawn[k] == drawn_before[k] }
-    prove holds_enough(recipes[i], family.tubes[i], drawn[i])
-    prove every k in i + 1..count { holds_enough(recipes[k], family.tubes[k], drawn[k]) }
+    prove holds_enough(recipes[i], family.tubes[i], drawn[i], vessels)
+    prove every k in i + 1..count { holds_enough(recipes[k], family.tubes[k], drawn[k], vessels) }
     prove every k in 0..count {
       drawn_from(k, i + 1, family, recipes) == drawn_from(k, i + 1, family, before)
     }
@@ -103,9 +147,10 @@ const empty_recipe = Recipe {
 
 fn recipe_for(tube: Tube, source: Concentration, for_children: Int, vessels: [Vessel]) -> Recipe {
   require tube.concentration <= source and for_children >= 0
-  claim holds_enough(result, tube, for_children) and result.mix.transfer >= 0
+  claim holds_enough(result, tube, for_children, vessels) and result.mix.transfer >= 0
   claim is_true_to_label(result.mix, tube.concentration, source)
-  claim fits_its_vessel(result, vessels)
+  claim fits_its_vessel(result, vessels) and passes_over_no_vessel(result, tube, vessels)
+  claim makes_what_was_asked(result, tube)
 
   (vessel, remainder) = choose_vessel(tube, source, for_children, vessels)
   make = volume_to_make(tube, for_children, remainder)
@@ -115,7 +160,8 @@ fn recipe_for(tube: Tube, source: Concentration, for_children: Int, vessels: [Ve
 // The stock is already made, so it's taken as it is.
 fn stock_recipe(tube: Tube, for_children: Int, vessels: [Vessel]) -> Recipe {
   require for_children >= 0
-  claim holds_enough(result, tube, for_children)
+  claim holds_enough(result, tube, for_children, vessels)
+  claim passes_over_no_vessel(result, tube, vessels) and is_just_enough_stock(result, tube)
 
   (vessel, remainder) = choose_vessel(tube, tube.concentration, for_children, vessels)
   make = rounding.dial_up(tube.own_use + for_children + remainder)

@@ -4,7 +4,7 @@ import ./family { Tube, stock }
 import ./kit { Kit, Measure }
 import ./plan { Plan }
 import ./units { Concentration }
-import ./volumes { Recipe, drawn_from, fits_its_vessel, holds_enough, is_true_to_label }
+import ./volumes { Recipe, drawn_from, holds_enough, is_true_to_label }
 
 pub type Flag = transfer_out_of_range | diluent_out_of_range | no_vessel | imprecise | stock_short
 
@@ -47,11 +47,22 @@ pub fn steps_for(plan: Plan) -> List<Step> {
   claim every i in 1..result.size { is_flagged_rightly(result[i], plan.kit) }
 
   // No tube overflows without a warning.
-  claim every i in 1..result.size { fits_its_vessel(result[i].recipe, plan.kit.vessels) }
+  claim every i in 1..result.size { volumes.fits_its_vessel(result[i].recipe, plan.kit.vessels) }
 
   // Nobody runs out partway through, and no tube is mixed to the wrong strength.
   claim every i, step in result {
-    holds_enough(step.recipe, step.tube, drawn_from(i, 1, family, recipes_shown))
+    holds_enough(step.recipe, step.tube, drawn_from(i, 1, family, recipes_shown), plan.kit.vessels)
+  }
+
+  // There's a warning if the stock would run out.
+  claim result[stock].flags.has(:stock_short)
+    == (plan.stock_on_hand is some(on_hand) and on_hand < result[stock].recipe.make)
+
+  // Nobody is told to make less than they asked for, or to waste dye or a large vessel.
+  claim volumes.is_just_enough_stock(result[stock].recipe, result[stock].tube)
+  claim every step in result[1..] { volumes.makes_what_was_asked(step.recipe, step.tube) }
+  claim every step in result {
+    volumes.passes_over_no_vessel(step.recipe, step.tube, plan.kit.vessels)
   }
 
   claim every i in 1..result.size {
