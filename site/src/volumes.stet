@@ -221,8 +221,11 @@ pub fn mix_for(make: Int, wanted: Concentration, source: Concentration) -> Mix {
   claim result.transfer + result.diluent >= make
   claim 200 * (result.transfer + result.diluent) <= 201 * make
   claim is_true_to_label(result, wanted, source)
+  claim if wanted == source { result.diluent == 0 }
+
+  if wanted == source or make == 0 { return Mix { transfer: rounding.dial_up(make), diluent: 0 } }
 
   exact = Int(i128(make) * wanted / source)
-  transfer = min(max(rounding.dial_nearest(exact), 1), make)
-  Mix { transfer, diluent: rounding.dial_up(make - transfer) }
+  transfer = max(rounding.dial_nearest(exact), 1)
+  Mix { transfer, diluent: rounding.dial_up(max(make - transfer, 0)) }
 }

@@ -68,3 +68,30 @@ test "the longest chain of the largest tubes doesn't overflow" {
 
   expect work_back(Family.of(tubes), [])[0].make >= 400 * volume("10 L")
 }
+
+// A dial has three digits, or four if the first is a 1.
+fn is_on_a_dial(amount: Int) -> Bool {
+  var digits = amount
+  while digits > 0 and digits % 10 == 0 { digits /= 10 }
+  digits < 2000
+}
+
+test "any mix can be set on the dials, and a tube as strong as its parent gets no diluent" (
+  make: units.Volume,
+  one: Concentration,
+  other: Concentration,
+) {
+  (wanted, source) = (min(one, other), max(one, other))
+  for mix in [mix_for(make, wanted, source), mix_for(make, max(source - 1, 1), source)] {
+    expect is_on_a_dial(mix.transfer) and is_on_a_dial(mix.diluent)
+  }
+
+  expect mix_for(make, source, source).diluent == 0
+}
+
+test "a least volume with more digits than a dial is rounded up, and not topped up with diluent" {
+  var tubes = tubes_from(["S, 1 mM", "  A, 1 mM", "  B, 1 mM", "  C, 999.9 uM"])
+  for i, least in ["333.3", "333.7", "333.7"] { tubes[i + 1].at_least = volume(least) }
+  expect work_back(Family.of(tubes), usual_kit().vessels)[1..].map(summary)
+    == ["333.3 µL, 334 µL, 0 µL", "333.7 µL, 334 µL, 0 µL", "333.7 µL, 334 µL, 0 µL"]
+}
