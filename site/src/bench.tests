@@ -32,6 +32,57 @@ test "a shortage of stock is on the list too, and an empty list says why it is" 
   expect tab.is_visible("Add some tubes to the plan, and their steps will be here.")
 }
 
+// It has every kind of flag. Ann has three at once, and Di and Ed have none.
+fn troubled_plan() -> Plan {
+  plan = plan_from([
+    "Dye, 1 mM",
+    "  Ann, 1 nM, 295 mL",
+    "  Bo, 10 uM, 160",
+    "    Cy, 10 uM",
+    "  Di, 100 uM, 960",
+    "    Ed, 10 uM, 160",
+  ])
+  Plan { ..plan, diluent: "PBS", stock_on_hand: volume("50") }
+}
+
+const shortage = "There isn't enough stock. You need 122.3 µL, and have 50 µL."
+
+const anns_warnings = [
+  "The transfer of 0.3 µL is too small for any of your pipettes.",
+  "The 300 mL of PBS is too large for any of your pipettes. It would take 12 equal fills of the 25 mL pipette.",
+  "None of your vessels holds 300.0003 mL.",
+]
+
+const imprecision = "The likely error is ±9.93%, and your limit is ±5%."
+
+test "every warning is on the screen and on paper, even once its tube is ticked" {
+  set_time_limit(120s)
+  tab = open_plan(troubled_plan())
+  tab.click("Bench list")
+  tab.click("Made tube 1")
+  tab.resize(700, 900)
+  for is_printing in [false, true] {
+    tab.set_printing(is_printing)
+    expect tab.is_visible(shortage)
+    expect tab.texts(css(".warnings")) == [anns_warnings.join(" "), imprecision, imprecision]
+    for row in 1..=3 {
+      warning = css("tbody tr:nth-child({row}) .warnings")
+      box = tab.bounding_box(warning)
+      expect tab.is_visible(warning) and box.height >= 10.0
+      expect box.x >= 0.0 and box.width >= 50.0 and box.x + box.width <= 700.0
+    }
+  }
+}
+
+test "a printout has all that the screen says of each step" {
+  tab = open_plan(troubled_plan())
+  tab.click("Bench list")
+  (rows, supplies) = (tab.texts(css("tbody tr")), tab.texts(css(".supplies dd")))
+  expect rows.size == 5 and supplies.size == 4
+  tab.set_printing(true)
+  expect tab.texts(css("tbody tr")) == rows and tab.texts(css(".supplies dd")) == supplies
+}
+
 test "the download has the same steps, and no name can run as a formula" {
   tab = open_lines(["Dye, 1 mM", "  =Ann, 100 uM, 980"])
   tab.click("Bench list")

@@ -26,6 +26,27 @@ pub data Line {
 
 pub Line is fields.Fields
 
+// The line names the step's own tube, parent, volumes, tools and errors.
+spec fn describes(line: Line, step: Step, parent: Step, plan: Plan) -> Bool {
+  line.tube == step.tube.name
+    and line.concentration == units.concentration_text(step.tube.concentration, plan.scale)
+    and line.vessel == (step.recipe.vessel?.name else "")
+    and line.source == parent.tube.name
+    and line.transfer == volume_text(step.recipe.mix.transfer)
+    and line.diluent == volume_text(step.recipe.mix.diluent)
+    and line.makes == volume_text(step.recipe.make)
+    and line.transfer_tool == wording.tool_text(step.transfer)
+    and line.diluent_tool == wording.tool_text(step.diluent)
+    and line.likely_error == wording.likely_text(step)
+    and line.worst_error == wording.worst_text(step)
+}
+
+// Every flag is spelled out, and a step that has none gets no warning.
+spec fn warns_of_all(warnings: Str, step: Step, plan: Plan) -> Bool {
+  warnings.is_empty() == step.flags.is_empty()
+    and every flag in step.flags { warnings.contains(wording.flag_sentence(flag, step, plan)) }
+}
+
 // The stock is already made, so it has no line.
 pub fn lines_for(plan: Plan, steps: [Step]) -> List<Line> {
   require steps.size >= 1
@@ -34,11 +55,19 @@ pub fn lines_for(plan: Plan, steps: [Step]) -> List<Line> {
     line.number == i + 1 and line.source_number == steps[i + 1].source
   }
 
+  claim every line in result {
+    describes(line, steps[line.number], steps[line.source_number], plan)
+  }
+
+  claim every line in result { warns_of_all(line.warnings, steps[line.number], plan) }
+
   List.filled_by(steps.size - 1, i => line_for(plan, steps, i + 1))
 }
 
 fn line_for(plan: Plan, steps: [Step], number: Size) -> Line {
   claim result.number == number and result.source_number == steps[number].source
+  claim describes(result, steps[number], steps[result.source_number], plan)
+  claim warns_of_all(result.warnings, steps[number], plan)
 
   step = steps[number]
   Line {
@@ -55,8 +84,14 @@ fn line_for(plan: Plan, steps: [Step], number: Size) -> Line {
     makes: volume_text(step.recipe.make),
     likely_error: wording.likely_text(step),
     worst_error: wording.worst_text(step),
-    warnings: step.flags.map(flag => wording.flag_sentence(flag, step, plan)).join(" "),
+    warnings: warnings_for(step, plan),
   }
+}
+
+fn warnings_for(step: Step, plan: Plan) -> Text {
+  claim warns_of_all(result, step, plan)
+
+  step.flags.map(flag => wording.flag_sentence(flag, step, plan)).join(" ")
 }
 
 // Such as "4 × 5 mL tube", for each kind of vessel that's used.

@@ -32,6 +32,16 @@ pub fn flag_label(flag: Flag, step: Step, kit: Kit) -> Text {
 }
 
 pub fn flag_sentence(flag: Flag, step: Step, plan: Plan) -> Text {
+  // No flag goes without words, and one for a volume says which volume it is.
+  claim not result.is_empty()
+  claim if flag == :transfer_out_of_range {
+    result.starts_with("The transfer of {volume_text(step.recipe.mix.transfer)} is")
+  }
+
+  claim if flag == :diluent_out_of_range {
+    result.starts_with("The {volume_text(step.recipe.mix.diluent)} of {plan.diluent} is")
+  }
+
   recipe = step.recipe
   match flag {
     :transfer_out_of_range => out_of_range(
@@ -104,6 +114,8 @@ pub fn removal_text(family: Family, at: Size) -> Text {
 }
 
 pub fn tool_text(measure: Measure) -> Text {
+  claim if measure is :in_range(pipette) { result == pipette.name }
+
   match measure {
     :nothing => ""
     :in_range(pipette) => pipette.name

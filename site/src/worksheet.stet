@@ -30,6 +30,17 @@ spec fn is_flagged_rightly(step: Step, kit: Kit) -> Bool {
     and step.flags.has(:no_vessel) == (step.recipe.vessel is none)
 }
 
+// A volume that's in range is given a listed pipette that can measure it.
+spec fn has_right_tool(volume: Int, measure: Measure, kit: Kit) -> Bool {
+  :in_range(pipette) = measure else return volume <= 0 or is_out_of_range(volume, kit)
+  kit.pipettes.has(pipette) and pipette.least <= volume <= pipette.most
+}
+
+spec fn has_right_tools(step: Step, kit: Kit) -> Bool {
+  has_right_tool(step.recipe.mix.transfer, step.transfer, kit)
+    and has_right_tool(step.recipe.mix.diluent, step.diluent, kit)
+}
+
 // Returns a step for each tube, in the order to make them, which is also the outline's.
 pub fn steps_for(plan: Plan) -> List<Step> {
   spec family = plan.family
@@ -45,6 +56,7 @@ pub fn steps_for(plan: Plan) -> List<Step> {
   // A volume is flagged if it's outside every pipette's range, and a tube if it has no vessel, and
   // only then.
   claim every i in 1..result.size { is_flagged_rightly(result[i], plan.kit) }
+  claim every i in 1..result.size { has_right_tools(result[i], plan.kit) }
 
   // No tube overflows without a warning.
   claim every i in 1..result.size { volumes.fits_its_vessel(result[i].recipe, plan.kit.vessels) }
@@ -96,7 +108,7 @@ fn stock_step(plan: Plan, recipe: Recipe) -> Step {
 
 fn next_step(tube: Tube, recipe: Recipe, source: Size, parent: Step, kit: Kit) -> Step {
   claim result.tube == tube and result.recipe == recipe and result.source == source
-  claim is_flagged_rightly(result, kit)
+  claim is_flagged_rightly(result, kit) and has_right_tools(result, kit)
 
   transfer = kit.measure(recipe.mix.transfer)
   diluent = kit.measure(recipe.mix.diluent)
