@@ -4,6 +4,7 @@ import icons { Icon }
 import extra/data_table
 import ./accuracy
 import ./bench_lines { Line }
+import ./download
 import ./dye { Swatch }
 import ./family { max_tubes, stock }
 import ./progress
@@ -42,17 +43,15 @@ pub view Bench() {
       </hgroup>
       <button
         class="ghost"
-        on.click={Files.download(File([bench_lines.as_csv(@lines)], "bench-list.csv"))}
+        on.click={Files.download(File([download.as_csv(store.plan)], "bench-list.csv"))}
       >
         <Icon name={icons.download}/>"Download CSV"
       </button>
       <button class="primary" on.click={Window.print()}><Icon name={icons.printer}/>"Print"</button>
     </header>
     <Supplies/>
-    for flag in @source.flags key flag {
-      <p class="alert danger">
-        "There isn't enough stock. {wording.flag_sentence(flag, @source, store.plan)}"
-      </p>
+    if @source.flags.has(:stock_short) {
+      <p class="alert danger">{wording.shortage_text(@source, store.plan)}</p>
     }
     <data_table.Table
       table={@table}

@@ -91,6 +91,16 @@ test "the download has the same steps, and no name can run as a formula" {
     == ["1,'=Ann,100 µM,1.5 mL microtube,900 µL,P1000,100 µL,P200,0,Dye,1 mL,±1.6%,±2.3%,"]
 }
 
+test "the download has every warning, and each step's source" {
+  tab = open_plan(troubled_plan())
+  tab.click("Bench list")
+  tab.click("Download CSV")
+  rows = csv.rows(tab.downloads()[0].text(), ',')
+  expect rows.map(row => row[8]) == ["From step", "", "0", "0", "2", "0", "4"]
+  expect rows.map(row => row[13])
+    == ["Warnings", shortage, anns_warnings.join(" "), imprecision, imprecision, "", ""]
+}
+
 test "a printout has every step of the largest plan, and no buttons" {
   set_time_limit(120s)
   tab = open_lines(["Dye, 1 mM"] + List.filled(199, "  Ann, 100 uM, 180"))

@@ -1,5 +1,4 @@
 // The bench list in words, for the screen, the printer and a spreadsheet alike.
-import csv
 import fields
 import ./family { stock }
 import ./plan { Plan }
@@ -45,6 +44,13 @@ spec fn describes(line: Line, step: Step, parent: Step, plan: Plan) -> Bool {
 spec fn warns_of_all(warnings: Str, step: Step, plan: Plan) -> Bool {
   warnings.is_empty() == step.flags.is_empty()
     and every flag in step.flags { warnings.contains(wording.flag_sentence(flag, step, plan)) }
+    and (not step.flags.has(:transfer_out_of_range)
+      or warns_of_transfer(warnings, step.recipe.mix.transfer))
+}
+
+// An out-of-range transfer is named, whatever else is wrong with the tube.
+pub spec fn warns_of_transfer(warnings: [u8], transfer: Int) -> Bool {
+  warnings.contains("The transfer of {volume_text(transfer)} is")
 }
 
 // The stock is already made, so it has no line.
@@ -102,33 +108,4 @@ pub fn vessels_to_set_out(steps: [Step]) -> List<Text> {
   }
 
   counts.map((name, count) => "{count} × {name}")
-}
-
-pub fn as_csv(lines: [Line]) -> Text {
-  var out = csv.Writer.for_people(',')
-  out.write_row([
-    "Step", "Tube", "Concentration", "Vessel", "Diluent", "Diluent with", "Transfer",
-    "Transfer with", "From step", "From", "Makes", "Likely error", "Worst error", "Warnings",
-  ])
-  for it in lines {
-    out.write_row([
-      "{it.number}",
-      it.tube,
-      it.concentration,
-      it.vessel,
-      it.diluent,
-      it.diluent_tool,
-      it.transfer,
-      it.transfer_tool,
-      "{it.source_number}",
-      it.source,
-      it.makes,
-      it.likely_error,
-      it.worst_error,
-      it.warnings,
-    ])
-  }
-
-  // Excel needs this mark to read µ and ±.
-  "\u{feff}{out.take_text()}"
 }

@@ -1,9 +1,11 @@
 // What several files' tests share.
+import random
 import ./edits
 import ./family { Family, Tube }
-import ./kit
+import ./kit { Kit, Pipette, Vessel }
 import ./plan { Plan }
 import ./units
+import ./worksheet
 
 pub fn volume(text: Str) -> units.Volume {
   units.read_volume(text) catch _ { panic("not a volume") }
@@ -64,5 +66,62 @@ pub fn grow(sprouts: [Sprout]) -> Plan {
     plan.family = edits.add(plan.family, parent, tube) catch _ { panic("it's no stronger") }
   }
 
+  plan
+}
+
+fn pipette(name: Str, least: Str, most: Str, tolerance: kit.Percent) -> Pipette {
+  Pipette { name, least: volume(least), most: volume(most), tolerance }
+}
+
+fn vessel(name: Str, capacity: Str, remainder: Str) -> Vessel {
+  Vessel { name, capacity: volume(capacity), remainder: volume(remainder) }
+}
+
+// Some of what real labs have, in any order. A generated Kit can seldom measure anything.
+fn draw_kit(edit rng: random.Rng) -> Kit {
+  var drawn = kit.usual_kit()
+  drawn.pipettes.extend([
+    pipette("P2", "0.2", "2", 4),
+    pipette("P10", "1", "10", 1),
+    pipette("Fixed", "50", "50", 0.5),
+  ])
+  drawn.vessels.extend([vessel("PCR tube", "200", "5"), vessel("Trough", "25 mL", "6 mL")])
+  rng.shuffle(edit drawn.pipettes)
+  rng.shuffle(edit drawn.vessels)
+  drawn.pipettes.truncate(2 + rng.below(7))
+  drawn.vessels.truncate(1 + rng.below(7))
+  limits: List<kit.Percent> = [2, 3, 5, 10]
+  drawn.error_limit = limits[rng.below(limits.size)]
+  drawn
+}
+
+// Most of these come to the brim of a vessel, or to the end of a pipette's range.
+fn draw_volume(edit rng: random.Rng) -> units.Volume {
+  choices = ["0", "10", "80", "195", "333.3", "980", "1480", "4950", "14.8 mL", "24.5 mL"]
+  volume(choices[rng.below(choices.size)])
+}
+
+// A plan with `count` tubes under the stock, odd equipment, and perhaps no stock to spare.
+pub fn draw_plan(seed: u32, count: Size) -> Plan {
+  var rng = random.new(seed)
+  var plan = Plan { ..plan_from(["Stock, 10 mM"]), kit: draw_kit(edit rng) }
+  thousandths = [1000, 999, 900, 500, 333, 100, 100, 30, 10, 3, 1]
+  for number in 1..=count {
+    parent = if rng.below(3) == 0 { 0 } else { rng.below(number) }
+    strength = plan.family.tubes[parent].concentration * thousandths[rng.below(thousandths.size)]
+    var tube = Tube {
+      id: plan.family.unused_id(),
+      name: "Tube {number}",
+      concentration: max(1, strength / if rng.below(4) == 0 { 1_000_000 } else { 1000 }),
+      own_use: draw_volume(edit rng),
+    }
+
+    if rng.below(6) == 0 { tube.at_least = draw_volume(edit rng) }
+    if rng.below(6) == 0 { tube.remainder = rng.below(100) * units.microliter }
+    plan.family = edits.add(plan.family, parent, tube) catch _ { panic("it's no stronger") }
+  }
+
+  needed = worksheet.steps_for(plan)[0].recipe.make
+  if rng.below(3) == 0 { plan.stock_on_hand = units.Volume.of(needed - rng.below(2)) }
   plan
 }

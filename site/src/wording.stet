@@ -65,6 +65,11 @@ pub fn flag_sentence(flag: Flag, step: Step, plan: Plan) -> Text {
   }
 }
 
+// For the bench list, where the stock has no line of its own to carry the warning.
+pub fn shortage_text(source: Step, plan: Plan) -> Text {
+  "There isn't enough stock. {flag_sentence(:stock_short, source, plan)}"
+}
+
 table Misfit | label: Str     | reason: Str {
   below      | "too small"    | "is too small for any of your pipettes"
   above      | "too large"    | "is too large for any of your pipettes"

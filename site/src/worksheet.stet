@@ -20,7 +20,7 @@ pub data Step {
   flags: List<Flag>,
 }
 
-spec fn is_out_of_range(volume: Int, kit: Kit) -> Bool {
+pub spec fn is_out_of_range(volume: Int, kit: Kit) -> Bool {
   volume > 0 and every pipette in kit.pipettes { volume < pipette.least or volume > pipette.most }
 }
 
@@ -67,8 +67,11 @@ pub fn steps_for(plan: Plan) -> List<Step> {
   }
 
   // There's a warning if the stock would run out.
-  claim result[stock].flags.has(:stock_short)
-    == (plan.stock_on_hand is some(on_hand) and on_hand < result[stock].recipe.make)
+  claim if plan.stock_on_hand is some(on_hand) and on_hand < result[stock].recipe.make {
+    result[stock].flags == [:stock_short]
+  } else {
+    result[stock].flags.is_empty()
+  }
 
   // Nobody is told to make less than they asked for, or to waste dye or a large vessel.
   claim volumes.is_just_enough_stock(result[stock].recipe, result[stock].tube)

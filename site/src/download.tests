@@ -1,0 +1,83 @@
+import ./helpers { draw_plan, molar, plan_from, volume }
+import ./units
+
+fn read_back(plan: Plan) -> List<Text> { csv.rows(as_csv(plan), ',').map(row => row.join("|")) }
+
+test "each figure is under its heading, and each step names its parent's" {
+  plan = plan_from(["Dye, 1 mM", "  Ann, 100 uM, 960", "    Bo, 10 uM, 160", "  Cy, 1 uM, 180"])
+  expect read_back(plan) == [
+    "Step|Tube|Concentration|Vessel|Diluent|Diluent with|Transfer|Transfer with|From step|From|Makes|Likely error|Worst error|Warnings",
+    "1|Ann|100 µM|1.5 mL microtube|900 µL|P1000|100 µL|P200|0|Dye|1 mL|±1.6%|±2.3%|",
+    "2|Bo|10 µM|1.5 mL microtube|162 µL|P200|18 µL|P20|1|Ann|180 µL|±2.1%|±4.2%|",
+    "3|Cy|1 µM|1.5 mL microtube|199.8 µL|P200|0.2 µL|no pipette|0|Dye|200 µL|unknown|unknown|The transfer of 0.2 µL is too small for any of your pipettes.",
+  ]
+  expect as_csv(plan).starts_with("\u{feff}Step,")
+}
+
+test "a shortage of stock comes first, and only if there is one" {
+  plan = plan_from(["Dye, 1 mM", "  Ann, 100 uM, 980"])
+  expect read_back(Plan { ..plan, stock_on_hand: volume("120") }) == read_back(plan)
+  expect read_back(Plan { ..plan, stock_on_hand: volume("119") })[1..] == [
+    "0|Dye|1 mM|||||||||||There isn't enough stock. You need 120 µL, and have 119 µL.",
+    read_back(plan)[1],
+  ]
+}
+
+test "a name with commas, quotes and a line break keeps to its cell" {
+  var tubes = helpers.tubes_from(["Dye, 1 mM", "  Ann, 1 uM, 180"])
+  tubes[1].name = "A, \"b\"\nc"
+  row = csv.rows(
+    as_csv(Plan { ..plan_from(["Dye, 1 mM"]), family: family.Family.of(tubes) }),
+    ',',
+  )[1]
+  expect row.size == 14 and row[1] == tubes[1].name and row[13].starts_with("The transfer")
+}
+
+// This reads the text as a technician would, and so covers the wording and the CSV writer too.
+test "whoever follows the download is warned of all that goes wrong" (seed: u32) {
+  plan = draw_plan(seed, 30)
+  tubes = plan.family.tubes
+  var held: List<Int> = [plan.stock_on_hand else volume("10 L")]
+  var strengths: List<Int> = [tubes[stock].concentration]
+  var is_short = false
+  var sheet = csv.named_reader(as_csv(plan), ',')
+  while sheet.next() {
+    warnings = under(sheet, "Warnings")
+    if under(sheet, "Step") == "0" {
+      is_short = warnings.contains("enough stock")
+      continue
+    }
+
+    expect under(sheet, "Step") == "{held.size}" and under(sheet, "Tube") == tubes[held.size].name
+    source = under(sheet, "From step").to_int() else -1
+    expect 0 <= source < held.size and under(sheet, "From") == tubes[source].name
+
+    (transfer, diluent) = (volume(under(sheet, "Transfer")), volume(under(sheet, "Diluent")))
+    expect warnings.contains("The transfer of") == has_no_pipette(transfer, plan)
+    expect warnings.contains("of diluent") == has_no_pipette(diluent, plan)
+    match plan.kit.vessels.first_where(it => it.name == under(sheet, "Vessel")) {
+      some(vessel) => expect transfer + diluent <= vessel.capacity
+      none => expect warnings.contains("None of your vessels")
+    }
+
+    label = molar(under(sheet, "Concentration"))
+    mixed = F64(strengths[source]) * F64(transfer) / F64(transfer + diluent)
+    if transfer >= units.nanoliter { expect (mixed / F64(label) - 1.0).abs() <= 0.01 }
+    held[source] -= transfer
+    held.push(transfer + diluent)
+    strengths.push(label)
+  }
+
+  expect held.size == tubes.size
+  for i, tube in tubes {
+    expect held[i] >= tube.own_use + (tube.remainder else 0) or (i == stock and is_short)
+  }
+}
+
+fn under(sheet: csv.Reader, heading: Str) -> Text {
+  sheet.get(heading) else panic("no such column")
+}
+
+fn has_no_pipette(amount: Int, plan: Plan) -> Bool {
+  amount > 0 and not plan.kit.pipettes.any(it => it.least <= amount <= it.most)
+}
