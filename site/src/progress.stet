@@ -2,33 +2,42 @@
 // tube.
 import json { Json }
 import storage
+import ./family { Family }
 import ./store
+import ./ticks
 import ./worksheet { Step }
 
 data Ticks { made: List<Text> = [] }
 Ticks is Json
 
-live ticks = storage.slot("made", Ticks {})
+live saved = storage.slot("made", Ticks {})
 
-// A tick is for what was mixed, so it no longer counts once the plan asks for something else.
-fn tick_for(step: Step) -> Text {
-  mix = step.recipe.mix
-  "{step.tube.id} {step.tube.concentration} {store.steps[step.source].tube.id} {mix.transfer} {mix.diluent}"
-}
+fn tick_for(step: Step) -> Text { ticks.tick_for(step, store.steps[step.source].tube.id) }
 
 pub fn is_made(at: Size) -> Bool {
-  store.steps.get(at) is some(step) and @ticks.value.made.has(tick_for(step))
+  store.steps.get(at) is some(step) and @saved.value.made.has(tick_for(step))
 }
 
-pub live made_count = store.steps.count(step => @ticks.value.made.has(tick_for(step)))
+pub live made_count = store.steps.count(step => @saved.value.made.has(tick_for(step)))
 
 pub fn set_made(at: Size, made: Bool) {
   step = store.steps.get(at) else return
-  (tick, same_tube) = (tick_for(step), "{step.tube.id} ")
-  @ticks.change(it => {
-    it.made.retain(other => not other.starts_with(same_tube))
+  tick = tick_for(step)
+  @saved.change(it => {
+    ticks.forget(edit it.made, step.tube.id)
     if made { it.made.push(copy tick) }
   })
 }
 
-pub fn clear() { @ticks.set(Ticks {}) }
+// A removed tube's tick is kept, in case of Undo. But its id is used again, and the tube that gets
+// it hasn't been made.
+pub fn forget_for_new_tubes(before: Family, after: Family) {
+  var made = copy @saved.value.made
+  for tube in after.tubes {
+    if before.position_of(tube.id) is none { ticks.forget(edit made, tube.id) }
+  }
+
+  if made != @saved.value.made { @saved.set(Ticks { made }) }
+}
+
+pub fn clear() { @saved.set(Ticks {}) }

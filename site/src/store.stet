@@ -5,6 +5,7 @@ import ./example
 import ./family { Family, stock }
 import ./kit { Kit }
 import ./plan { Plan }
+import ./progress
 import ./worksheet
 
 var history = undo.History<Plan>.new(max_steps: 200)
@@ -34,6 +35,7 @@ pub fn select_and_reveal(id: Int) {
 // Replaces the plan, as one step that can be undone.
 pub fn commit(next: Plan) {
   if next == @plan { return }
+  progress.forget_for_new_tubes(@plan.family, next.family)
   @history.record(@plan)
   @saved.set(next)
 }

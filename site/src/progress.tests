@@ -1,0 +1,74 @@
+import test_tabs { BrowserTab, css, open_tab }
+import ./page_helpers { column, enter, open_lines, tube_row }
+
+with test_tabs
+
+// Ann and Bo are alike, and have some to spare, so no volume depends on which Cy is made from.
+fn open_ticked() -> BrowserTab {
+  tab = open_lines(["Dye, 1 mM", "  Ann, 100 uM, 1060", "  Bo, 100 uM, 1060", "    Cy, 10 uM, 160"])
+  tab.click("Bench list")
+  for number in 1..=3 { tab.click("Made tube {number}") }
+  tab.click("Plan")
+  tab
+}
+
+// It opens the bench list to look.
+fn ticked(tab: BrowserTab) -> List<Text> {
+  tab.click("Bench list")
+  tab.texts(css(".made strong"))
+}
+
+test "a tick goes with a change of concentration that's too small to change the volumes" {
+  set_time_limit(120s)
+  tab = open_ticked()
+  transfers = column(tab, "transfer")
+  tab.click(tube_row("Cy"))
+  enter(tab, "Concentration", "10.001 uM")
+  expect column(tab, "transfer") == transfers
+  expect ticked(tab) == ["Ann, 100 µM", "Bo, 100 µM"] and tab.is_visible("2 of 3 made")
+}
+
+test "a tick goes with a change to a parent that's just as strong" {
+  set_time_limit(120s)
+  tab = open_ticked()
+  tab.drag(tube_row("Cy"), tube_row("Ann"))
+  expect column(tab, "label") == ["Dye", "Ann", "Cy", "Bo"]
+    and column(tab, "transfer")[2] == "18 µL"
+  expect ticked(tab) == ["Ann, 100 µM", "Bo, 100 µM"]
+}
+
+test "a tick stays with its tube through a new name and a new place in the list" {
+  set_time_limit(120s)
+  tab = open_ticked()
+  tab.click(tube_row("Cy"))
+  enter(tab, "Name", "Di")
+  tab.click(tube_row("Ann"))
+  tab.click("Remove tube")
+  expect ticked(tab) == ["Bo, 100 µM", "Di, 10 µM"]
+  tab.click("Undo")
+  expect ticked(tab) == ["Ann, 100 µM", "Bo, 100 µM", "Di, 10 µM"]
+}
+
+test "a new tube doesn't get the tick of one just like it that was removed" {
+  set_time_limit(120s)
+  tab = open_ticked()
+  tab.click(tube_row("Ann"))
+  tab.click("Remove tube")
+  tab.type("New tube", "Di")
+  tab.type("Need volume", "1060")
+  enter(tab, "At concentration", "100 uM")
+  expect column(tab, "label") == ["Dye", "Bo", "Cy", "Di"]
+  expect ticked(tab) == ["Bo, 100 µM", "Cy, 10 µM"]
+}
+
+test "two tabs tick off one list, and neither loses the other's ticks" {
+  set_time_limit(120s)
+  tab = open_ticked()
+  other = open_tab("/")
+  for it in [tab, other] { it.click("Bench list") }
+  tab.click("Made tube 1")
+  other.click("Made tube 2")
+  tab.click("Made tube 3")
+  other.click("Made tube 1")
+  expect ticked(tab) == ["Ann, 100 µM"] and ticked(other) == ["Ann, 100 µM"]
+}
