@@ -1,5 +1,5 @@
 import ./example
-import ./helpers { Sprout, grow, molar, plan_from, sketch, volume }
+import ./helpers { Sprout, draw_plan, grow, molar, plan_from, sketch, volume }
 import ./kit { Kit, Pipette }
 import ./proposals { Link }
 
@@ -68,19 +68,63 @@ test "even the steepest dilution can be made measurable" {
   expect steps.all(step => step.flags is [] | [:imprecise])
 }
 
-test "fixing leaves every experiment its tube, and spoils none" (sprouts: List<Sprout>) {
-  plan = grow(sprouts[..min(sprouts.size, 6)])
-  after = worksheet.steps_for(Plan { ..plan, family: fix_all(plan) })
+// No experiment loses its tube, and no tube gets a new flag, but for "Imprecise" where the error
+// hadn't been known.
+fn expect_no_harm(plan: Plan, family: Family) {
+  after = worksheet.steps_for(Plan { ..plan, family })
   for was in worksheet.steps_for(plan) {
     now = after.first_where(step => step.tube.id == was.tube.id) else panic("a tube was lost")
-    expect (now.tube.name, now.tube.concentration, now.tube.own_use)
-      == (was.tube.name, was.tube.concentration, was.tube.own_use)
+    expect (now.tube.name, now.tube.concentration, now.tube.own_use, now.tube.remainder)
+      == (was.tube.name, was.tube.concentration, was.tube.own_use, was.tube.remainder)
+    expect now.tube.at_least >= was.tube.at_least
     expect now.flags.all(flag => flag == :imprecise or was.flags.has(flag))
-    if was.flags.is_empty() and was.accuracy is not none { expect now.flags.is_empty() }
+    if was.accuracy is not none {
+      expect now.accuracy is not none and now.flags.all(flag => was.flags.has(flag))
+    }
   }
 
   added = after.filter(step => plan.family.position_of(step.tube.id) is none)
-  expect added.all(step => step.flags is [] | [:imprecise])
+  expect added.all(step => step.flags is [] | [:imprecise] and step.accuracy is not none)
+}
+
+test "fixing leaves every experiment its tube, and spoils none" (sprouts: List<Sprout>) {
+  plan = grow(sprouts[..min(sprouts.size, 6)])
+  expect_no_harm(plan, fix_all(plan))
+}
+
+test "fixing does no harm to a morning's work, whatever the lab has" (seed: u32) {
+  set_time_limit(120s)
+  plan = draw_plan(seed, 25)
+  expect_no_harm(plan, fix_all(plan))
+}
+
+test "fixing does no harm to a plan that it takes to the limit of 200 tubes" {
+  set_time_limit(120s)
+  plan = Plan { ..draw_plan(1, 190), kit: kit.usual_kit(), stock_on_hand: none }
+  family = fix_all(plan)
+  expect family.tubes.size == 200
+  expect_no_harm(plan, family)
+}
+
+test "each suggestion does no harm, and gives the step that it promises" (seed: u32) {
+  set_time_limit(120s)
+  plan = draw_plan(seed, 10)
+  steps = worksheet.steps_for(plan)
+  for at, was in steps {
+    for remedy in remedies_for(plan, steps, at) {
+      expect_no_harm(plan, remedy.family)
+      expect worksheet.steps_for(Plan { ..plan, family: remedy.family }).has(remedy.outcome)
+      expect remedy.outcome.tube.id == was.tube.id and remedy.outcome.severity() < was.severity()
+    }
+  }
+}
+
+test "a cure isn't offered if there's too little stock for it" {
+  // Twice as much of A takes 198 µL of stock, which keeps 20 more.
+  plan = plan_from(["S, 1 mM", "  A, 990 uM, 80"])
+  expect changes_for(Plan { ..plan, stock_on_hand: volume("218") }, 1)
+    == [:make_more(volume("200"))]
+  expect changes_for(Plan { ..plan, stock_on_hand: volume("217") }, 1) == []
 }
 
 test "a rough little pipette isn't used for intermediates if the next one is better" {
@@ -96,6 +140,10 @@ test "a rough little pipette isn't used for intermediates if the next one is bet
   expect sketch(fix_all(plan)) == "S .Intermediate 1 ..Intermediate 2 ...A"
 }
 
-test "any equipment gets suggestions or none, without a panic" (sprout: Sprout, kit: Kit) {
-  _ = fix_all(Plan { ..grow([sprout]), kit })
+test "any equipment gets suggestions or none, without a panic or any harm" (
+  sprout: Sprout,
+  kit: Kit,
+) {
+  plan = Plan { ..grow([sprout]), kit }
+  expect_no_harm(plan, fix_all(plan))
 }
