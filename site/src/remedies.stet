@@ -1,5 +1,6 @@
 // Tries each proposed change on the whole plan, and offers only those that help and do no harm.
 import ./family { Family, stock }
+import ./harm { does_harm, is_harmless }
 import ./plan { Plan }
 import ./proposals { Change }
 import ./worksheet { Step }
@@ -7,8 +8,20 @@ import ./worksheet { Step }
 // `family` is the outline after the change, and `outcome` is the flagged tube's step in it.
 pub data Remedy { change: Change, family: Family, outcome: Step }
 
+// Once it's taken, the plan is no worse anywhere, and the tube at `at` is better, just as promised.
+spec fn is_sound(remedy: Remedy, plan: Plan, steps: [Step], at: Size) -> Bool {
+  after = worksheet.steps_for(Plan { ..plan, family: remedy.family })
+  is_harmless(steps, after)
+    and at < steps.size
+    and remedy.outcome.tube.id == steps[at].tube.id
+    and remedy.outcome.severity() < steps[at].severity()
+    and any step in after { identical(step, remedy.outcome) }
+}
+
 // The best remedy of each kind. Those that cure the most come first, and then the least work.
 pub fn remedies_for(plan: Plan, steps: [Step], at: Size) -> List<Remedy> {
+  claim every remedy in result { is_sound(remedy, plan, steps, at) }
+
   if at == stock or steps[at].flags.is_empty() { return [] }
 
   [better_parent(plan, steps, at), larger_volume(plan, steps, at), extra_tubes(plan, steps, at)]
@@ -17,16 +30,22 @@ pub fn remedies_for(plan: Plan, steps: [Step], at: Size) -> List<Remedy> {
 }
 
 pub fn better_parent(plan: Plan, steps: [Step], at: Size) -> Remedy? {
+  claim if result is some(remedy) { is_sound(remedy, plan, steps, at) }
+
   helpful(proposals.new_parents(plan, steps, at), plan, steps, at).min_by(it => it.outcome.rank())
 }
 
 fn larger_volume(plan: Plan, steps: [Step], at: Size) -> Remedy? {
+  claim if result is some(remedy) { is_sound(remedy, plan, steps, at) }
+
   helpful(proposals.larger_volumes(steps[at], plan.kit), plan, steps, at)
     .min_by(it => it.outcome.severity())
 }
 
 // A longer chain is only chosen if it cures more.
 fn extra_tubes(plan: Plan, steps: [Step], at: Size) -> Remedy? {
+  claim if result is some(remedy) { is_sound(remedy, plan, steps, at) }
+
   var best: Remedy? = none
   for length in 1..=proposals.longest_chain {
     found = helpful(proposals.chains(plan, steps, at, length), plan, steps, at)
@@ -40,10 +59,14 @@ fn extra_tubes(plan: Plan, steps: [Step], at: Size) -> Remedy? {
 }
 
 fn helpful(changes: [Change], plan: Plan, steps: [Step], at: Size) -> List<Remedy> {
+  claim every remedy in result { is_sound(remedy, plan, steps, at) }
+
   changes.filter_map(change => try_change(change, plan, steps, at))
 }
 
 fn try_change(change: Change, plan: Plan, before: [Step], at: Size) -> Remedy? {
+  claim if result is some(remedy) { is_sound(remedy, plan, before, at) }
+
   // The outline refuses a change that would give it too many tubes.
   family = change.apply(plan.family, at) catch _ { return none }
   after = worksheet.steps_for(Plan { ..plan, family })
@@ -53,35 +76,24 @@ fn try_change(change: Change, plan: Plan, before: [Step], at: Size) -> Remedy? {
   Remedy { change, family, outcome }
 }
 
-fn does_harm(before: [Step], after: [Step]) -> Bool {
-  var positions = Map<Int, Size>()
-  for i, step in before { positions[step.tube.id] = i }
-
-  after.any(step => match positions.get(step.tube.id) {
-    some(was) => is_worse(step, before[was])
-    none => step.accuracy is none or step.flags.any(flag => flag != :imprecise)
-  })
-}
-
-// A tube whose error was unknown is no worse for turning out to be imprecise.
-fn is_worse(step: Step, was: Step) -> Bool {
-  if was.accuracy is none {
-    return step.flags.any(it => it != :imprecise and not was.flags.has(it))
-  }
-
-  step.accuracy is none or step.flags.any(flag => not was.flags.has(flag))
-}
-
 // Applies the best remedy to each flagged tube. It goes from strong to weak, so that a weak tube
 // can share the intermediates that were added for a stronger one.
 pub fn fix_all(plan: Plan) -> Family {
+  spec first = worksheet.steps_for(plan)
+  claim is_harmless(first, worksheet.steps_for(Plan { ..plan, family: result }))
+
   var fixed = copy plan
   var steps = worksheet.steps_for(fixed)
   for tube in plan.family.tubes.sorted_by(tube => -tube.concentration) {
+    invariant identical(fixed, Plan { ..plan, family: fixed.family })
+    invariant identical(steps, worksheet.steps_for(fixed)) and is_harmless(first, steps)
+
+    spec earlier = steps
     at = fixed.family.position_of(tube.id) else panic("a remedy removes no tube")
     remedy = first_remedy(fixed, steps, at) else continue
     fixed.family = remedy.family
     steps = worksheet.steps_for(fixed)
+    proof harm.stays_harmless(first, earlier, steps)
   }
 
   fixed.family
@@ -89,6 +101,8 @@ pub fn fix_all(plan: Plan) -> Family {
 
 // The first of `remedies_for`, without the slower searches if a better parent cures everything.
 fn first_remedy(plan: Plan, steps: [Step], at: Size) -> Remedy? {
+  claim if result is some(remedy) { is_sound(remedy, plan, steps, at) }
+
   if at == stock or steps[at].flags.is_empty() { return none }
   if better_parent(plan, steps, at) is some(it) and it.outcome.flags.is_empty() { return it }
   remedies_for(plan, steps, at).first()

@@ -1,0 +1,95 @@
+// What a suggestion may never do to a plan.
+import ./family { Tube }
+import ./worksheet { Step }
+
+// Every tube is still there and is no worse, and any new one can be made.
+pub spec fn is_harmless(before: [Step], after: [Step]) -> Bool {
+  (every was in before {
+    any now in after { is_no_worse(now, was) }
+  })
+    and every now in after {
+      is_sound_intermediate(now) or any was in before { is_no_worse(now, was) }
+    }
+}
+
+// The experiment gets what it did, and the tube has no new flag. One whose error was unknown is no
+// worse for turning out to be imprecise.
+spec fn is_no_worse(now: Step, was: Step) -> Bool {
+  now.tube.id == was.tube.id
+    and now.tube.name == was.tube.name
+    and now.tube.concentration == was.tube.concentration
+    and now.tube.own_use == was.tube.own_use
+    and now.tube.remainder == was.tube.remainder
+    and now.tube.at_least >= was.tube.at_least
+    and (now.accuracy is not none or was.accuracy is none)
+    and every flag in now.flags {
+      was.flags.has(flag) or (flag == :imprecise and was.accuracy is none)
+    }
+}
+
+spec fn is_sound_intermediate(step: Step) -> Bool {
+  step.tube.own_use == 0
+    and step.accuracy is not none
+    and every flag in step.flags { flag == :imprecise }
+}
+
+// Harm can't build up over several changes that each do none.
+pub proof fn stays_harmless(first: [Step], middle: [Step], last: [Step]) {
+  require is_harmless(first, middle) and is_harmless(middle, last)
+  claim is_harmless(first, last)
+}
+
+pub fn does_harm(before: [Step], after: [Step]) -> Bool {
+  claim result or is_harmless(before, after)
+  claim if after.all_distinct(step => step.tube.id) and is_harmless(before, after) { not result }
+
+  var positions = Map<Int, Size>()
+  for i, step in after {
+    invariant every k in 0..i { positions.has(after[k].tube.id) }
+    invariant every id, at in positions { at < after.size and after[at].tube.id == id }
+
+    positions[step.tube.id] = i
+  }
+
+  var is_old = List.filled(after.size, false)
+  for i, was in before {
+    invariant is_old.size == after.size
+    invariant every k in 0..i { positions.get(before[k].tube.id) is some(at) and is_old[at] }
+    invariant every k in 0..i {
+      any now in after { is_no_worse(now, before[k]) }
+    }
+
+    invariant every k, now in after {
+      not is_old[k] or any kept in before { is_no_worse(now, kept) }
+    }
+
+    at = positions.get(was.tube.id) else return true
+    if is_worse(after[at], was) { return true }
+    is_old[at] = true
+  }
+
+  for at, step in after {
+    if not is_old[at] and not is_fit_to_add(step) { return true }
+  }
+
+  false
+}
+
+fn is_worse(step: Step, was: Step) -> Bool {
+  claim result == not is_no_worse(step, was)
+
+  (tube, earlier) = (step.tube, was.tube)
+  if tube.at_least < earlier.at_least { return true }
+  if (Tube { ..tube, depth: earlier.depth, at_least: earlier.at_least }) != earlier { return true }
+  if was.accuracy is none {
+    return step.flags.any(it => it != :imprecise and not was.flags.has(it))
+  }
+
+  step.accuracy is none or step.flags.any(flag => not was.flags.has(flag))
+}
+
+fn is_fit_to_add(step: Step) -> Bool {
+  step.tube.own_use == 0
+    and step.accuracy is not none
+    and step.flags.all(flag => flag == :imprecise)
+}
