@@ -41,6 +41,19 @@ spec fn has_right_tools(step: Step, kit: Kit) -> Bool {
     and has_right_tool(step.recipe.mix.diluent, step.diluent, kit)
 }
 
+// An error over the limit is flagged. So is a tube whose error is unknown, unless that comes from
+// its parent.
+spec fn owns_up_to_error(step: Step, parent: Step, kit: Kit) -> Bool {
+  known = step.accuracy
+    else return not step.flags.has(:imprecise)
+      and (parent.accuracy is none
+        or step.flags.has(:transfer_out_of_range)
+        or step.flags.has(:diluent_out_of_range))
+
+  parent.accuracy is not none
+    and step.flags.has(:imprecise) == (known.likely() * 100.0 > F64(kit.error_limit))
+}
+
 // Returns a step for each tube, in the order to make them, which is also the outline's.
 pub fn steps_for(plan: Plan) -> List<Step> {
   spec family = plan.family
@@ -57,6 +70,10 @@ pub fn steps_for(plan: Plan) -> List<Step> {
   // only then.
   claim every i in 1..result.size { is_flagged_rightly(result[i], plan.kit) }
   claim every i in 1..result.size { has_right_tools(result[i], plan.kit) }
+  claim result[stock].accuracy is not none
+  claim every i in 1..result.size {
+    owns_up_to_error(result[i], result[result[i].source], plan.kit)
+  }
 
   // No tube overflows without a warning.
   claim every i in 1..result.size { volumes.fits_its_vessel(result[i].recipe, plan.kit.vessels) }
@@ -112,6 +129,7 @@ fn stock_step(plan: Plan, recipe: Recipe) -> Step {
 fn next_step(tube: Tube, recipe: Recipe, source: Size, parent: Step, kit: Kit) -> Step {
   claim result.tube == tube and result.recipe == recipe and result.source == source
   claim is_flagged_rightly(result, kit) and has_right_tools(result, kit)
+  claim owns_up_to_error(result, parent, kit)
 
   transfer = kit.measure(recipe.mix.transfer)
   diluent = kit.measure(recipe.mix.diluent)
