@@ -1,7 +1,9 @@
 import csv
 import test_tabs { css }
 import ./helpers { plan_from, volume }
-import ./page_helpers { enter, open_lines, open_plan, open_sample, tube_row }
+import ./page_helpers {
+  anns_warnings, enter, open_lines, open_plan, open_sample, troubled_plan, tube_row,
+}
 import ./plan { Plan }
 
 with test_tabs
@@ -32,26 +34,7 @@ test "a shortage of stock is on the list too, and an empty list says why it is" 
   expect tab.is_visible("Add some tubes to the plan, and their steps will be here.")
 }
 
-// It has every kind of flag. Ann has three at once, and Di and Ed have none.
-fn troubled_plan() -> Plan {
-  plan = plan_from([
-    "Dye, 1 mM",
-    "  Ann, 1 nM, 295 mL",
-    "  Bo, 10 uM, 160",
-    "    Cy, 10 uM",
-    "  Di, 100 uM, 960",
-    "    Ed, 10 uM, 160",
-  ])
-  Plan { ..plan, diluent: "PBS", stock_on_hand: volume("50") }
-}
-
 const shortage = "There isn't enough stock. You need 122.3 µL, and have 50 µL."
-
-const anns_warnings = [
-  "The transfer of 0.3 µL is too small for any of your pipettes.",
-  "The 300 mL of PBS is too large for any of your pipettes. It would take 12 equal fills of the 25 mL pipette.",
-  "None of your vessels holds 300.0003 mL.",
-]
 
 const imprecision = "The likely error is ±9.93%, and your limit is ±5%."
 

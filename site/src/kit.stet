@@ -49,6 +49,11 @@ pub fn Kit.measure(self, volume: Int) -> Measure {
     @pipettes.has(pipette) and pipette.least <= volume <= pipette.most
   }
 
+  // Each of the equal fills is in the pipette's range.
+  claim if result is :in_fills(pipette, count) {
+    @pipettes.has(pipette) and count * pipette.least <= volume <= count * pipette.most
+  }
+
   if volume <= 0 { return :nothing }
 
   suited = @pipettes.filter(it => it.least <= volume <= it.most)

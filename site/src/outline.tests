@@ -1,5 +1,7 @@
 import test_tabs { css, open_tab }
-import ./page_helpers { column, open_sample, outline_of, tube_row }
+import ./page_helpers {
+  anns_warnings, column, open_plan, open_sample, outline_of, troubled_plan, tube_row,
+}
 
 with test_tabs
 
@@ -12,6 +14,22 @@ test "the outline shows what to make of each tube" {
   expect column(tab, "transfer") == ["", "100 µL", "18 µL", "0.2 µL"]
   expect column(tab, "error") == ["", "±1.6%", "±2.1%", "unknown"]
   expect column(tab, "name") == ["Dye", "Ann", "Bo", "Cy Transfer too small"]
+}
+
+test "every flag shows in the outline, in the tube's panel and in the summary" {
+  tab = open_plan(troubled_plan())
+  expect column(tab, "name") == [
+    "Dye Not enough stock",
+    "Ann Transfer too small Diluent too large No vessel fits",
+    "Bo Imprecise",
+    "Cy Imprecise Unused",
+    "Di",
+    "Ed",
+  ]
+  expect tab.texts(css(".plan-status p button")) == ["Dye", "Ann", "Bo", "Cy"]
+  expect tab.is_visible("4 tubes need attention")
+  tab.click(tube_row("Ann"))
+  expect tab.texts(css(".problem")) == anns_warnings
 }
 
 test "dragging a tube onto another makes it from that one, until it's undone" {

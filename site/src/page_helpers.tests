@@ -1,7 +1,7 @@
 // What the page tests share.
 import json
 import test_tabs { BrowserTab, css, open_tab }
-import ./helpers { plan_from }
+import ./helpers { plan_from, volume }
 import ./plan { Plan }
 
 pub fn open_plan(plan: Plan) -> BrowserTab {
@@ -17,6 +17,25 @@ pub fn open_lines(lines: [Str]) -> BrowserTab { open_plan(plan_from(lines)) }
 pub fn open_sample() -> BrowserTab {
   open_lines(["Dye, 1 mM", "  Ann, 100 uM, 960", "    Bo, 10 uM, 160", "  Cy, 1 uM, 180"])
 }
+
+// It has every kind of flag. Ann has three at once, and Di and Ed have none.
+pub fn troubled_plan() -> Plan {
+  plan = plan_from([
+    "Dye, 1 mM",
+    "  Ann, 1 nM, 295 mL",
+    "  Bo, 10 uM, 160",
+    "    Cy, 10 uM",
+    "  Di, 100 uM, 960",
+    "    Ed, 10 uM, 160",
+  ])
+  Plan { ..plan, diluent: "PBS", stock_on_hand: volume("50") }
+}
+
+pub const anns_warnings: List<Text> = [
+  "The transfer of 0.3 µL is too small for any of your pipettes.",
+  "The 300 mL of PBS is too large for any of your pipettes. It would take 12 equal fills of the 25 mL pipette.",
+  "None of your vessels holds 300.0003 mL.",
+]
 
 // Types in a field, and ends the entry.
 pub fn enter(tab: BrowserTab, field: Str, text: Str) {
