@@ -53,7 +53,6 @@ pub fn does_harm(before: [Step], after: [Step]) -> Bool {
 
   var is_old = List.filled(after.size, false)
   for i, was in before {
-    invariant is_old.size == after.size
     invariant every k in 0..i { positions.get(before[k].tube.id) is some(at) and is_old[at] }
     invariant every k in 0..i {
       any now in after { is_no_worse(now, before[k]) }

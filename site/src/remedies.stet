@@ -85,7 +85,6 @@ pub fn fix_all(plan: Plan) -> Family {
   var fixed = copy plan
   var steps = worksheet.steps_for(fixed)
   for tube in plan.family.tubes.sorted_by(tube => -tube.concentration) {
-    invariant identical(fixed, Plan { ..plan, family: fixed.family })
     invariant identical(steps, worksheet.steps_for(fixed)) and is_harmless(first, steps)
 
     spec earlier = steps

@@ -25,11 +25,12 @@ pub proof fn is_for_one_mix(one: Step, parent: TubeId, other: Step, other_parent
     (led_by(one.tube.concentration, route), led_by(other.tube.concentration, other_route))
   prove tick_for(one, parent) == led_by(one.tube.id, work)
   prove tick_for(other, other_parent) == led_by(other.tube.id, other_work)
+
+  // The numbers match one at a time, from the left.
   splits_one_way(one.tube.id, work, other.tube.id, other_work)
   splits_one_way(one.tube.concentration, route, other.tube.concentration, other_route)
   splits_one_way(parent, volumes, other_parent, other_volumes)
   splits_one_way(mix.transfer, last, other_mix.transfer, other_last)
-  distinct_ints_print_differently(mix.diluent, other_mix.diluent)
 }
 
 // Drops a tube's tick, whatever was mixed in it, and leaves every other tube's alone.
@@ -58,9 +59,6 @@ spec fn led_by(number: Int, rest: [u8]) -> [u8] { signed_decimal(number) + " " +
 proof fn splits_one_way(number: Int, rest: [u8], other: Int, other_rest: [u8]) {
   claim (led_by(number, rest) == led_by(other, other_rest))
     == (number == other and rest == other_rest)
-
-  joined_parts_match(signed_decimal(number), rest, ' ', signed_decimal(other), other_rest)
-  distinct_ints_print_differently(number, other)
 }
 
 proof fn starts_with_its_id(step: Step, parent: TubeId, id: TubeId) {
@@ -68,11 +66,4 @@ proof fn starts_with_its_id(step: Step, parent: TubeId, id: TubeId) {
 
   tick = tick_for(step, parent).bytes
   prove tick.starts_with("{step.tube.id} ")
-  rest = tick[signed_decimal(step.tube.id).size + 1..]
-  prove tick == led_by(step.tube.id, rest)
-  if tick.starts_with("{id} ") {
-    other_rest = tick[signed_decimal(id).size + 1..]
-    prove tick == led_by(id, other_rest)
-    splits_one_way(step.tube.id, rest, id, other_rest)
-  }
 }
