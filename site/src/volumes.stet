@@ -33,12 +33,14 @@ pub spec fn holds_enough(
     and recipe.mix.transfer + recipe.mix.diluent >= recipe.make
 }
 
-// The remainder is the tube's own, or else its vessel's. A tube that fits in no vessel is allowed
-// the most that any of them keeps.
+// The remainder is the tube's own, or else that of a vessel that's large enough. A tube that fits
+// in none is allowed the most that any of them keeps.
 spec fn has_right_remainder(recipe: Recipe, tube: Tube, vessels: [Vessel]) -> Bool {
   if tube.remainder is some(own) { return recipe.remainder == own }
   if recipe.vessel is some(vessel) {
-    return vessels.has(vessel) and recipe.remainder == vessel.remainder
+    return vessels.has(vessel)
+      and recipe.remainder == vessel.remainder
+      and tube.own_use + recipe.for_children + recipe.remainder <= vessel.capacity
   }
 
   if vessels.is_empty() { return recipe.remainder == 0 }
