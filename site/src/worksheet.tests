@@ -1,4 +1,5 @@
 import ./helpers { Sprout, grow, plan_from, volume }
+import ./requests
 import ./wording
 
 fn flags_of(plan: Plan) -> List<List<Flag>> { steps_for(plan).map(step => step.flags) }
@@ -50,6 +51,18 @@ test "error builds up along a chain" {
   expect steps.map(errors_of) == ["0.00 0.00", "1.65 2.25", "2.04 4.01", "2.04 4.01"]
   expect total_diluent(steps) == volume("1080")
   expect largest_error(steps)?.to_fixed(4) == "0.0204"
+}
+
+test "rounding that goes the same way at every step builds up in full, and is flagged" {
+  var plan = plan_from(["S, 10 mM"])
+  plan.kit.error_limit = 2
+  for edit pipette in plan.kit.pipettes { pipette.tolerance = 0.1 }
+  series = requests.read_series(requests.read_request("A", "1 mM", "2 mL", :molar), "3.162", "12")
+  last = steps_for(Plan { ..plan, family: requests.add_series(plan.family, stock, series) })[12]
+
+  // Nine steps put about 949 µL into 2060 and are each 0.3% weak, which leaves this 2.6% weak.
+  // The pipettes add 0.7% in quadrature.
+  expect wording.likely_text(last) == "±2.7%" and last.flags == [:imprecise]
 }
 
 test "no error is claimed for a tube that descends from one that can't be measured" {
