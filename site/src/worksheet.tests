@@ -1,4 +1,4 @@
-import ./helpers { Sprout, grow, plan_from, volume }
+import ./helpers { Sprout, draw_plan, grow, plan_from, volume }
 import ./requests
 import ./wording
 
@@ -95,6 +95,31 @@ test "following the list never runs a tube dry, or leaves it outside its worst e
   }
 
   for i, step in steps { expect held[i] >= step.tube.own_use + step.recipe.remainder }
+}
+
+// How far each tube is from its label if every volume is measured exactly.
+fn errors_as_mixed(steps: [Step]) -> List<F64> {
+  var strengths: List<F64> = [F64(steps[stock].tube.concentration)]
+  for step in steps[1..] {
+    mix = step.recipe.mix
+    strengths.push(strengths[step.source] * F64(mix.transfer) / F64(mix.total()))
+  }
+
+  List.filled_by(steps.size, i => (strengths[i] / F64(steps[i].tube.concentration) - 1.0).abs())
+}
+
+test "the likely error covers what rounding is sure to do, and with perfect pipettes is just that" (
+  seed: u32,
+) {
+  var plan = draw_plan(seed, 30)
+  usual = steps_for(plan)
+  for edit pipette in plan.kit.pipettes { pipette.tolerance = 0 }
+  perfect = steps_for(plan)
+  for i, certain in errors_as_mixed(usual) {
+    if usual[i].recipe.make == 0 { continue }  // An empty tube has no strength.
+    if usual[i].accuracy is some(known) { expect known.likely() >= certain - 1e-12 }
+    if perfect[i].accuracy is some(known) { expect (known.likely() - certain).abs() <= 1e-12 }
+  }
 }
 
 test "a tube with nothing in it adds no error" {
