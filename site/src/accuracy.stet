@@ -3,15 +3,17 @@
 import ./kit { Measure }
 import ./volumes { Mix }
 
-// `spread` adds independent errors in quadrature. `lowest` and `highest` are what the tube holds if
-// every measurement on the way to it is off by its whole tolerance, in the same direction.
-pub type Accuracy { spread: F64, lowest: F64, highest: F64 }
+// `as_listed` is what the tube holds if every volume is measured exactly. It's off only by
+// rounding, which is no matter of chance, so that builds up in full. `spread` adds the independent
+// errors of measuring in quadrature. `lowest` and `highest` are what the tube holds if every
+// measurement on the way to it is off by its whole tolerance, in the same direction.
+pub type Accuracy { as_listed: F64, spread: F64, lowest: F64, highest: F64 }
 
-pub const exact = Accuracy { spread: 0.0, lowest: 1.0, highest: 1.0 }
+pub const exact = Accuracy { as_listed: 1.0, spread: 0.0, lowest: 1.0, highest: 1.0 }
 
 pub fn Accuracy.worst(self) -> F64 { max(@highest - 1.0, 1.0 - @lowest) }
 
-pub fn Accuracy.likely(self) -> F64 { min(@spread, @worst()) }
+pub fn Accuracy.likely(self) -> F64 { min(@spread.hypot(@as_listed - 1.0), @worst()) }
 
 // The accuracy of a tube that's made from this one, and is meant to be `share` as strong. It's none
 // if either volume can't be measured.
@@ -29,11 +31,10 @@ pub fn Accuracy.after(
   if mix.transfer == 0 or (mix.diluent == 0 and share == 1.0) { return self }
 
   // The less diluent there is, the less that an error in either volume changes the strength.
-  total = dye + rest
-  measuring = (rest * dye_error / dye).hypot(diluent_error) / total
-  rounding = dye / total / share - 1.0
+  measuring = (rest * dye_error / dye).hypot(diluent_error) / (dye + rest)
   Accuracy {
-    spread: @spread.hypot(measuring).hypot(rounding),
+    as_listed: @as_listed * strength(dye, rest) / share,
+    spread: @spread.hypot(measuring),
     lowest: @lowest * strength(dye - dye_error, rest + diluent_error) / share,
     highest: @highest * strength(dye + dye_error, rest - diluent_error) / share,
   }
