@@ -37,6 +37,24 @@ test "a tick goes with a change to a parent that's just as strong" {
   expect ticked(tab) == ["Ann, 100 µM", "Bo, 100 µM"]
 }
 
+test "correcting the stock's concentration unticks every tube, until it's changed back" {
+  set_time_limit(120s)
+  tab = open_ticked()
+  enter(tab, "Concentration", "2 mM")
+  expect ticked(tab) == []
+  tab.click("Plan")
+  enter(tab, "Concentration", "1 mM")
+  expect ticked(tab) == ["Ann, 100 µM", "Bo, 100 µM", "Cy, 10 µM"]
+}
+
+test "a tick stays when its parent only needs topping up" {
+  set_time_limit(120s)
+  tab = open_ticked()
+  tab.click(tube_row("Bo"))
+  enter(tab, "Volume needed", "4 mL")
+  expect ticked(tab) == ["Ann, 100 µM", "Cy, 10 µM"]
+}
+
 test "a tick stays with its tube through a new name and a new place in the list" {
   set_time_limit(120s)
   tab = open_ticked()
