@@ -12,7 +12,7 @@ Ticks is Json
 
 live saved = storage.slot("made", Ticks {})
 
-fn tick_for(step: Step) -> Text { ticks.tick_for(step, store.steps[step.source].tube.id) }
+fn tick_for(step: Step) -> Text { ticks.tick_in(store.steps, step) }
 
 pub fn is_made(at: Size) -> Bool {
   store.steps.get(at) is some(step) and @saved.value.made.has(tick_for(step))

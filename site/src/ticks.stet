@@ -2,6 +2,9 @@
 import ./family { TubeId }
 import ./worksheet { Step }
 
+// The tick for one of a plan's steps.
+pub fn tick_in(steps: [Step], step: Step) -> Text { tick_for(step, steps[step.source].tube.id) }
+
 // A tick is for what was mixed, so it no longer counts once the plan asks for something else.
 pub fn tick_for(step: Step, parent: TubeId) -> Text {
   mix = step.recipe.mix
