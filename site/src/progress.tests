@@ -47,6 +47,17 @@ test "correcting the stock's concentration unticks every tube, until it's change
   expect ticked(tab) == ["Ann, 100 µM", "Bo, 100 µM", "Cy, 10 µM"]
 }
 
+test "a tick that was saved without the stock's strength counts, until that's corrected" {
+  set_time_limit(120s)
+  tab = open_ticked()
+  tab.store(:local, "made", `{"made":["4 10000000000 3 18000000 162000000"]}`)
+  tab.reload()
+  expect ticked(tab) == ["Cy, 10 µM"]
+  tab.click("Plan")
+  enter(tab, "Concentration", "2 mM")
+  expect ticked(tab) == []
+}
+
 test "a tick stays when its parent only needs topping up" {
   set_time_limit(120s)
   tab = open_ticked()
