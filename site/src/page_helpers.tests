@@ -43,6 +43,12 @@ pub fn enter(tab: BrowserTab, field: Str, text: Str) {
   tab.press("enter")
 }
 
+// Opens a file that has this text.
+pub fn open_text(tab: BrowserTab, text: Str) {
+  tab.add_file("plan.json", "application/json", text.bytes)
+  tab.type(css("input[type=file]"), "plan.json")
+}
+
 pub fn tube_row(name: Str) -> Text { css(".tube-line .label", text: name) }
 
 // One of the outline's columns, from top to bottom.

@@ -1,13 +1,8 @@
-import test_tabs { BrowserTab, css, role }
+import test_tabs { role }
 import ./helpers { plan_from }
-import ./page_helpers { column, enter, open_sample, outline_of }
+import ./page_helpers { column, enter, open_sample, open_text, outline_of }
 
 with test_tabs
-
-fn open_text(tab: BrowserTab, text: Str) {
-  tab.add_file("plan.json", "application/json", text.bytes)
-  tab.type(css("input[type=file]"), "plan.json")
-}
 
 // Its child has been made ten times as strong as its stock, as if by hand.
 fn tampered() -> Text {

@@ -1,5 +1,6 @@
 import test_tabs { BrowserTab, css, open_tab }
-import ./page_helpers { column, enter, open_lines, tube_row }
+import ./helpers { plan_from }
+import ./page_helpers { column, enter, open_lines, open_text, tube_row }
 
 with test_tabs
 
@@ -100,4 +101,37 @@ test "two tabs tick off one list, and neither loses the other's ticks" {
   tab.click("Made tube 3")
   other.click("Made tube 1")
   expect ticked(tab) == ["Ann, 100 µM"] and ticked(other) == ["Ann, 100 µM"]
+}
+
+test "undoing a new plan brings back the old one's ticks" {
+  set_time_limit(120s)
+  tab = open_ticked()
+  tab.click("New plan")
+  tab.click("load the example")
+  expect ticked(tab) == []
+  tab.click("Undo")
+  expect ticked(tab) == ["Ann, 100 µM", "Bo, 100 µM", "Cy, 10 µM"]
+}
+
+test "what's ticked for one dye isn't ticked for another that's diluted in the same way" {
+  set_time_limit(120s)
+  tab = open_lines(["Eosin, 1 mM", "  Ann, 100 uM, 180"])
+  open_text(tab, json.encode(plan_from(["Fluorescein, 1 mM", "  Bo, 100 uM, 180"])))
+  tab.click("Bench list")
+  tab.click("Made tube 1")
+  tab.click("Undo")
+  expect tab.is_visible("Eosin, 1 mM") and ticked(tab) == []
+  tab.click("Redo")
+  expect ticked(tab) == ["Bo, 100 µM"]
+}
+
+test "Undo after Clear ticks brings them back, and leaves the plan alone" {
+  set_time_limit(120s)
+  tab = open_ticked()
+  tab.click(tube_row("Cy"))
+  enter(tab, "Name", "Di")
+  tab.click("Bench list")
+  tab.click("Clear ticks")
+  tab.click("Undo")
+  expect ticked(tab) == ["Ann, 100 µM", "Bo, 100 µM", "Di, 10 µM"]
 }
