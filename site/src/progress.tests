@@ -1,3 +1,4 @@
+import random
 import test_tabs { BrowserTab, css, open_tab }
 import ./helpers { plan_from }
 import ./page_helpers { column, enter, open_lines, open_text, tube_row }
@@ -134,4 +135,74 @@ test "Undo after Clear ticks brings them back, and leaves the plan alone" {
   tab.click("Clear ticks")
   tab.click("Undo")
   expect ticked(tab) == ["Ann, 100 µM", "Bo, 100 µM", "Di, 10 µM"]
+}
+
+type Move = tick | add | remove | open | clear | undo | redo
+
+const moves: List<Move> = [
+  :tick, :tick, :tick, :add, :remove, :open, :clear, :undo, :undo, :undo, :redo,
+]
+
+// A real tube on the bench. Each has a number of its own, which is never used again.
+data Glass { number: Int, name: Text }
+
+// Every tube is mixed alike, so only the page's own records can tell one from another.
+test "a tube is ticked just if that very tube was, through any changes, Undo and Redo" {
+  set_time_limit(180s)
+  var rng = random.new(each(0..3))
+  tab = open_lines(["Dye, 1 mM", "  Ann, 100 uM, 180"])
+  var listed: List<Glass> = [Glass { number: 0, name: "Ann" }]
+  var past = List<List<Glass>>(), future = List<List<Glass>>(), made = Set<Int>()
+  tab.click("Bench list")
+  for turn in 1..=50 {
+    move = moves[rng.below(moves.size)]
+    at = rng.below(max(listed.size, 1))
+    (before, new) = (copy listed, Glass { number: 100 * turn, name: "Tube {turn}" })
+    match move {
+      :tick => {
+        glass = listed.get(at) else continue
+        tab.click("Made tube {at + 1}")
+        if made.has(glass.number) { made.swap_remove(glass.number) } else { made.add(glass.number) }
+      }
+      :add => {
+        tab.click("Plan")
+        tab.type("New tube", new.name)
+        tab.type("Need volume", "180")
+        enter(tab, "At concentration", "100 uM")
+        listed.push(new)
+      }
+      :remove => {
+        if listed.is_empty() { continue }
+        tab.click("Plan")
+        tab.click(tube_row(listed.remove(at).name))
+        tab.click("Remove tube")
+      }
+      :open => {
+        open_text(tab, json.encode(plan_from(["Dye, 1 mM", "  {new.name}, 100 uM, 180"])))
+        listed = [new]
+      }
+      :clear => {
+        if not listed.any(it => made.has(it.number)) { continue }
+        tab.click("Clear ticks")
+        for i, edit glass in listed { glass.number = new.number + i }
+      }
+      :undo => {
+        listed = past.pop() else continue
+        future.push(copy before)
+        tab.click("Undo")
+      }
+      :redo => {
+        listed = future.pop() else continue
+        past.push(copy before)
+        tab.click("Redo")
+      }
+    }
+
+    if move is :add | :remove | :open | :clear {
+      past.push(before)
+      future.clear()
+    }
+
+    expect ticked(tab) == listed.filter(it => made.has(it.number)).map(it => "{it.name}, 100 µM")
+  }
 }
