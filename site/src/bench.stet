@@ -64,7 +64,7 @@ pub view Bench() {
       <div class="row tally">
         <progress aria-label="Tubes made" value={progress.made_count} max={@lines.size}></progress>
         <span role="status">"{progress.made_count} of {@lines.size} made"</span>
-        <button class="ghost small" on.click={progress.clear()}>"Clear ticks"</button>
+        <button class="ghost small" on.click={store.start_batch(store.plan)}>"Clear ticks"</button>
       </div>
     }
     <p class="footnote">

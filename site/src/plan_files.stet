@@ -9,14 +9,12 @@ import ./example
 import ./family { Family, Tube, stock }
 import ./form_dialog { FormDialog }
 import ./plan { Plan }
-import ./progress
 import ./store
 import ./units
 
 fn switch_to(plan: Plan) {
-  store.commit(Plan { ..plan, kit: store.plan.kit })
+  store.start_batch(Plan { ..plan, kit: store.plan.kit })
   store.select(plan.family.tubes[stock].id)
-  progress.clear()
 }
 
 fn save_file() {

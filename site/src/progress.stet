@@ -1,8 +1,7 @@
-// Which steps have been ticked off at the bench. Undo leaves these alone, since it can't unmix a
-// tube.
+// Which steps have been ticked off at the bench.
 import json { Json }
 import storage
-import ./family { Family, stock }
+import ./family { stock }
 import ./store
 import ./ticks
 import ./worksheet { Step }
@@ -12,7 +11,7 @@ Ticks is Json
 
 live saved = storage.slot("made", Ticks {})
 
-live all_ticks = @saved.value.made.map(
+pub live all_ticks = @saved.value.made.map(
   tick => ticks.up_to_date(tick, store.plan.family.tubes[stock].concentration)
 )
 
@@ -33,15 +32,6 @@ pub fn set_made(at: Size, made: Bool) {
   })
 }
 
-// A removed tube's tick is kept, in case of Undo. But its id is used again, and the tube that gets
-// it hasn't been made.
-pub fn forget_for_new_tubes(before: Family, after: Family) {
-  var made = copy @all_ticks
-  for tube in after.tubes {
-    if before.position_of(tube.id) is none { ticks.forget(edit made, tube.id) }
-  }
-
+pub fn set_all(made: List<Text>) {
   if made != @saved.value.made { @saved.set(Ticks { made }) }
 }
-
-pub fn clear() { @saved.set(Ticks {}) }

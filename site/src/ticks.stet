@@ -76,6 +76,27 @@ pub fn forget(edit made: List<Text>, id: TubeId) {
   made.retain(tick => not tick.starts_with("{id} "))
 }
 
+// Gives a tube the tick that it has in `kept`, or none, and leaves every other tube's alone.
+pub fn restore(edit made: List<Text>, id: TubeId, kept: [Text]) {
+  claim every step: Step {
+    every origin: Origin {
+      tick = tick_for(step, origin)
+      made.has(tick) == if step.tube.id == id { kept.has(tick) } else { (old made).has(tick) }
+    }
+  }
+
+  prove every step: Step {
+    every origin: Origin {
+      tick_for(step, origin).starts_with("{id} ") == (step.tube.id == id)
+    }
+  } by {
+    starts_with_its_id(step, origin, id)
+  }
+
+  forget(edit made, id)
+  made.append(kept.filter(tick => tick.starts_with("{id} ")))
+}
+
 spec fn led_by(number: Int, rest: [u8]) -> [u8] { signed_decimal(number) + " " + rest }
 
 // A number has no space in it, so the first space is where it ends.
