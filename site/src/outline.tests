@@ -32,6 +32,12 @@ test "every flag shows in the outline, in the tube's panel and in the summary" {
   expect tab.texts(css(".problem")) == anns_warnings
 }
 
+test "on a phone, a tube with three flags still shows its name" {
+  tab = open_plan(troubled_plan())
+  tab.resize(360, 640)
+  expect tab.bounding_box(tube_row("Ann")).width >= 15.0
+}
+
 test "dragging a tube onto another makes it from that one, until it's undone" {
   tab = open_sample()
   tab.drag(tube_row("Cy"), tube_row("Bo"))
