@@ -1,4 +1,5 @@
 import test_tabs { css, open_tab }
+import ./helpers { draw_plan }
 import ./page_helpers {
   anns_warnings, column, open_plan, open_sample, outline_of, troubled_plan, tube_row,
 }
@@ -36,6 +37,20 @@ test "on a phone, a tube with three flags still shows its name" {
   tab = open_plan(troubled_plan())
   tab.resize(360, 640)
   expect tab.bounding_box(tube_row("Ann")).width >= 15.0
+}
+
+test "every tube shows its name and all its badges, however deep it is and at any width" {
+  set_time_limit(120s)
+  tab = open_plan(draw_plan(u32(each(0..4)), 25))
+  for width in [320, 360, 600, 760, 1000, 1280] {
+    tab.resize(width, 900)
+    names = tab.bounding_boxes(css(".tube-line .name"))
+    expect tab.bounding_boxes(css(".tube-line .label")).all(label => label.width >= 15.0)
+    for badge in tab.bounding_boxes(css(".tube-line .badge")) {
+      name = names.min_by(it => (it.y - badge.y).abs()) else panic("there's a stock")
+      expect badge.width >= 15.0 and badge.x + badge.width <= name.x + name.width + 1.0
+    }
+  }
 }
 
 test "dragging a tube onto another makes it from that one, until it's undone" {
