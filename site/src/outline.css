@@ -1,7 +1,7 @@
 .outline { container-type: inline-size; overflow-x: auto }
 
-/* A long chain scrolls sideways, so that its indent never pushes a figure out of its row. */
-.outline > :global(*) { min-width: calc(var(--levels) * 16px + var(--row-width, 35rem)) }
+/* The outline scrolls sideways, so that no indent or badge pushes a name or a figure out of its row. */
+.outline > :global(*) { min-width: calc(var(--extra-width) + var(--row-width, 35rem)) }
 .outline :global([role=treeitem]) { height: 2.5rem }
 .outline-head, .tube-line { display: flex; align-items: center; gap: 0.5rem }
 .tube-line { width: 100% }

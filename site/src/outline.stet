@@ -30,6 +30,16 @@ fn apply_move(move: movable.Move) {
   })
 }
 
+fn is_unused(step: Step) -> Bool {
+  step.tube.depth > 0 and step.tube.own_use == 0 and step.recipe.for_children == 0
+}
+
+// The pixels that a row needs for its indent, and for each badge after the first.
+fn extra_width(step: Step) -> Int {
+  badges = step.flags.size + if is_unused(step) { 1 } else { 0 }
+  16 * step.tube.depth + 36 * max(badges - 1, 0)
+}
+
 pub view Outline() {
   live content = tree_of(store.steps)
   live tree = tree_view.tree(
@@ -39,7 +49,7 @@ pub view Outline() {
     on.select: store.select_and_reveal(value.to_int() else return),
   )
 
-  <div class="outline" style.--levels={store.steps.map(step => step.tube.depth).max() else 0}>
+  <div class="outline" style.--extra-width="{store.steps.map(extra_width).max() else 0}px">
     <div class="outline-head" aria-hidden="true">
       <span class="name">"Tube"</span>
       <span class="figure">"Strength"</span>
@@ -71,7 +81,7 @@ view TubeLine(at: Size, step: Step) {
           <span>{wording.flag_label(flag, step, store.plan.kit)}</span>
         </span>
       }
-      if at != stock and step.tube.own_use == 0 and step.recipe.for_children == 0 {
+      if is_unused(step) {
         <span class="badge" data-tip="No volume is needed, and nothing is made from it.">
           <Icon name={icons.circle_dashed}/>
           <span>"Unused"</span>
