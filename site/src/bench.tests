@@ -27,6 +27,13 @@ test "the supplies cover the whole list" {
     == ["1.14 mL", "2.1 mL", "±1.6%", "2 × 1.5 mL microtube, 1 × 5 mL tube"]
 }
 
+test "the supplies call the diluent just what it was named" {
+  tab = open_plan(Plan { ..plan_from(["Dye, 1 mM", "  Ann, 100 uM, 180"]), diluent: "mQ water" })
+  tab.click("Bench list")
+  tab.set_printing(true)
+  expect tab.texts(css(".supplies dt"))[1] == "mQ water"
+}
+
 test "a shortage of stock is on the list too, and an empty list says why it is" {
   tab = open_plan(Plan { ..plan_from(["Dye, 1 mM, 80"]), stock_on_hand: volume("50") })
   tab.click("Bench list")
