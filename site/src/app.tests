@@ -1,5 +1,7 @@
 import test_tabs { css, open_tab }
-import ./page_helpers { column }
+import ./helpers { plan_from }
+import ./page_helpers { column, open_plan }
+import ./plan { Plan }
 
 with test_tabs
 
@@ -38,6 +40,23 @@ test "every screen fits a phone, where picking a tube brings its panel into sigh
   for name in ["Bench list", "Equipment", "Plan"] {
     tab.click(name)
     expect not tab.overflows_horizontally(css("html"))
+  }
+}
+
+test "no screen changes the case of a name that a person gave, and nor does the printout" {
+  set_time_limit(120s)
+  var plan = Plan { ..plan_from(["mQ dye, 1 mM", "  mQ tube, 1 uM, 180"]), diluent: "mQ water" }
+  for edit pipette in plan.kit.pipettes { pipette.name = "mQ {pipette.name}" }
+  for edit vessel in plan.kit.vessels { vessel.name = "mQ {vessel.name}" }
+  tab = open_plan(plan)
+  tab.click(css(".plan-status p button"))
+  for name in ["Plan", "Bench list", "Equipment"] {
+    tab.click(name)
+    for is_printing in [true, false] {
+      tab.set_printing(is_printing)
+      shown = tab.texts(css("main")).join(" ")
+      expect shown.contains("mQ") and not shown.replace("mQ", "").lower_ascii().contains("mq")
+    }
   }
 }
 
