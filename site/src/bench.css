@@ -2,7 +2,6 @@
 
 .supplies { display: flex; flex-wrap: wrap; gap: 0.75rem 3rem; margin: 0 }
 .supplies dt { color: var(--muted-foreground); font-size: 0.85rem; font-weight: 400 }
-.supplies dt::first-letter { text-transform: uppercase }
 .supplies dd { margin: 0; font-size: 1.4rem; font-weight: 650; line-height: 2rem }
 .supplies .vessels { flex: 1 1 14rem }
 .supplies .vessels dd { font-size: 1rem; font-weight: 500 }
