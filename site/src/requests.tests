@@ -37,3 +37,15 @@ test "a series that makes no sense is refused" {
     expect series_of("1 mM", factor, count) fails Unreadable { .. }
   }
 }
+
+test "a new tube isn't moved to a better parent if that makes a short stock shorter" {
+  // B takes 1 µL of the stock's 521. Made from A, it would take A to 1.1 mL, and the stock to 570
+  // µL.
+  plan = plan_from(["S, 1 mM", "  A, 500 uM, 980"])
+  request = read_request("B", "1 uM", "980", :molar)
+  for (on_hand, outline) in [("400", "S .A .B"), ("569", "S .A .B"), ("570", "S .A ..B")] {
+    expect sketch(add_anywhere(Plan { ..plan, stock_on_hand: volume(on_hand) }, request)) == outline
+  }
+
+  expect sketch(add_anywhere(plan, request)) == "S .A ..B"
+}

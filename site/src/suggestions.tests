@@ -1,9 +1,21 @@
-import test_tabs { css, open_tab }
-import ./page_helpers { column, open_lines, open_sample, outline_of, tube_row }
+import test_tabs { BrowserTab, css, open_tab }
+import ./helpers { plan_from, volume }
+import ./page_helpers { column, enter, open_lines, open_plan, open_sample, outline_of, tube_row }
 
 with test_tabs
 
 fn remedy(title: Str) -> Text { css(".remedy strong", text: title) }
+
+fn open_with_stock(on_hand: Str, lines: [Str]) -> BrowserTab {
+  open_plan(Plan { ..plan_from(lines), diluent: "PBS", stock_on_hand: volume(on_hand) })
+}
+
+// It leaves Ann selected.
+fn set_on_hand(tab: BrowserTab, amount: Str) {
+  tab.click(tube_row("Dye"))
+  enter(tab, "On hand", amount)
+  tab.click(tube_row("Ann"))
+}
 
 test "a better parent gives the transfer and the error that it promised" {
   tab = open_sample()
@@ -52,4 +64,34 @@ test "the example is fixed at one press, and one Undo takes it all back" {
   expect column(tab, "label").size == 12 and column(tab, "flag") == []
   tab.click("Undo")
   expect column(tab, "label").size == 9 and tab.is_visible("2 tubes need attention")
+}
+
+test "a short stock isn't made shorter, and the cure is offered once there's enough" {
+  set_time_limit(120s)
+  tab = open_with_stock("100", ["Dye, 1 mM", "  Ann, 990 uM, 80"])
+  tab.click(tube_row("Ann"))
+  expect tab.count(css(".remedy")) == 0
+  tab.click("Fix all")
+  expect column(tab, "make")[0] == "119 µL" and tab.is_disabled("Undo")
+
+  set_on_hand(tab, "218")
+  expect tab.texts(css(".remedy strong")) == ["Make 200 µL instead"]
+  tab.click("Fix all")
+  expect column(tab, "make")[0] == "218 µL" and column(tab, "flag") == []
+}
+
+test "a cure that takes no more of a short stock is still offered" {
+  set_time_limit(120s)
+  tab = open_with_stock("400", ["Dye, 1 mM", "  Ann, 100 uM, 4.9 mL", "  Bo, 1 uM, 980"])
+  expect column(tab, "make")[0] == "521 µL"
+  tab.click(tube_row("Bo"))
+  expect tab.is_visible("Make it from Ann") and not tab.is_visible("Make 5 mL instead")
+  tab.click("Fix all")
+  expect outline_of(tab) == "Dye .Ann ..Bo"
+  expect column(tab, "make")[0] == "520 µL" and column(tab, "flag") == ["Not enough stock"]
+
+  tab.click("Undo")
+  set_on_hand(tab, "")
+  tab.click(tube_row("Bo"))
+  expect tab.is_visible("Make 5 mL instead")
 }
