@@ -1,5 +1,6 @@
 // What a suggestion may never do to a plan.
-import ./family { Tube }
+import ./family { Tube, stock }
+import ./units { Volume }
 import ./worksheet { Step }
 
 // Every tube is still there and is no worse, and any new one can be made.
@@ -31,6 +32,12 @@ spec fn is_sound_intermediate(step: Step) -> Bool {
   step.tube.own_use == 0
     and step.accuracy is not none
     and every flag in step.flags { flag == :imprecise }
+}
+
+// The stock's need is no more than what's on hand, or else no more than it was.
+pub spec fn respects_stock(before: [Step], after: [Step], on_hand: Volume?) -> Bool {
+  limit = on_hand else return true
+  after[stock].recipe.make <= max(limit, before[stock].recipe.make)
 }
 
 // Harm can't build up over several changes that each do none.

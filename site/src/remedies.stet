@@ -1,6 +1,6 @@
 // Tries each proposed change on the whole plan, and offers only those that help and do no harm.
 import ./family { Family, stock }
-import ./harm { does_harm, is_harmless }
+import ./harm { does_harm, is_harmless, respects_stock }
 import ./plan { Plan }
 import ./proposals { Change }
 import ./worksheet { Step }
@@ -13,6 +13,7 @@ spec fn is_sound(remedy: Remedy, plan: Plan, steps: [Step], at: Size) -> Bool {
   after = worksheet.steps_for(Plan { ..plan, family: remedy.family })
   is_harmless(steps, after)
     and at < steps.size
+    and respects_stock(steps, after, plan.stock_on_hand)
     and remedy.outcome.tube.id == steps[at].tube.id
     and remedy.outcome.severity() < steps[at].severity()
     and any step in after { identical(step, remedy.outcome) }
@@ -80,7 +81,9 @@ fn try_change(change: Change, plan: Plan, before: [Step], at: Size) -> Remedy? {
 // can share the intermediates that were added for a stronger one.
 pub fn fix_all(plan: Plan) -> Family {
   spec first = worksheet.steps_for(plan)
-  claim is_harmless(first, worksheet.steps_for(Plan { ..plan, family: result }))
+  spec last = worksheet.steps_for(Plan { ..plan, family: result })
+  claim is_harmless(first, last)
+  claim respects_stock(first, last, plan.stock_on_hand)
 
   var fixed = copy plan
   var steps = worksheet.steps_for(fixed)

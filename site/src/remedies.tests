@@ -119,6 +119,28 @@ test "each suggestion does no harm, and gives the step that it promises" (seed: 
   }
 }
 
+fn stock_needed(plan: Plan, family: Family) -> Int {
+  worksheet.steps_for(Plan { ..plan, family })[stock].recipe.make
+}
+
+// It has no stock, half of what it needs, just enough, or a little to spare.
+fn draw_tight_plan(seed: u32, count: Size) -> Plan {
+  plan = draw_plan(seed, count)
+  percent = [0, 50, 100, 102][seed % 4]
+  Plan { ..plan, stock_on_hand: stock_needed(plan, plan.family) * percent / 100 }
+}
+
+test "the stock's need only rises as far as what's on hand" (seed: u32) {
+  set_time_limit(120s)
+  plan = draw_tight_plan(seed, 8)
+  steps = worksheet.steps_for(plan)
+  most = max(plan.stock_on_hand else panic("it's drawn with some"), steps[stock].recipe.make)
+  expect stock_needed(plan, fix_all(plan)) <= most
+  for at in 0..steps.size {
+    expect remedies_for(plan, steps, at).all(it => stock_needed(plan, it.family) <= most)
+  }
+}
+
 test "a cure isn't offered if there's too little stock for it" {
   // Twice as much of A takes 198 µL of stock, which keeps 20 more.
   plan = plan_from(["S, 1 mM", "  A, 990 uM, 80"])

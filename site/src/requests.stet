@@ -2,6 +2,7 @@
 import unicode
 import ./edits
 import ./family { Family, Refusal, Tube, max_tubes, stock }
+import ./harm { respects_stock }
 import ./plan { Plan }
 import ./remedies
 import ./rounding
@@ -32,6 +33,14 @@ pub fn add_under(family: Family, parent: Size, request: Request) -> Family {
 
 // Makes the tube from the stock, unless it would be flagged there and another tube is better.
 pub fn add_anywhere(plan: Plan, request: Request) -> Family {
+  claim if succeeds {
+    respects_stock(
+      worksheet.steps_for(Plan { ..plan, family: add_under(plan.family, stock, request) }),
+      worksheet.steps_for(Plan { ..plan, family: result }),
+      plan.stock_on_hand,
+    )
+  }
+
   added = Plan { ..plan, family: add_under(plan.family, stock, request) }
   steps = worksheet.steps_for(added)
   last = steps.size - 1
