@@ -81,6 +81,11 @@ pub fn does_harm(before: [Step], after: [Step]) -> Bool {
   false
 }
 
+// A stock that's already short can't get a new flag, so `does_harm` wouldn't see this.
+pub fn deepens_shortage(before: [Step], after: [Step]) -> Bool {
+  after[stock].flags.has(:stock_short) and after[stock].recipe.make > before[stock].recipe.make
+}
+
 fn is_worse(step: Step, was: Step) -> Bool {
   claim result == not is_no_worse(step, was)
 
