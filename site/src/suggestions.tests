@@ -71,6 +71,8 @@ test "a short stock isn't made shorter, and the cure is offered once there's eno
   tab = open_with_stock("100", ["Dye, 1 mM", "  Ann, 990 uM, 80"])
   tab.click(tube_row("Ann"))
   expect tab.count(css(".remedy")) == 0
+  expect tab.texts(css(".advice"))
+    == ["More stock would help. A suggestion needs 218 µL, and you have 100 µL."]
   tab.click("Fix all")
   expect column(tab, "make")[0] == "119 µL" and tab.is_disabled("Undo")
 
@@ -94,4 +96,33 @@ test "a cure that takes no more of a short stock is still offered" {
   set_on_hand(tab, "")
   tab.click(tube_row("Bo"))
   expect tab.is_visible("Make 5 mL instead")
+}
+
+test "the advice says how much stock would cure a tube, and that much does" {
+  set_time_limit(120s)
+  tab = open_with_stock("25", ["Dye, 10 mM", "  Ann, 1 uM, 980"])
+  tab.click(tube_row("Ann"))
+  expect tab.texts(css(".advice"))
+    == ["More stock would help. A suggestion needs 30 µL, and you have 25 µL."]
+
+  set_on_hand(tab, "15")
+  expect tab.texts(css(".advice"))
+    == ["More stock would help. A suggestion needs 30 µL, and you have 15 µL."]
+  tab.click("Fix all")
+  expect column(tab, "make")[0] == "20.1 µL"
+
+  set_on_hand(tab, "30 µL")
+  expect tab.count(css(".advice")) == 0
+  tab.click("Fix all")
+  expect outline_of(tab) == "Dye .Intermediate 1 ..Ann"
+  expect column(tab, "strength")[1] == "100 µM" and column(tab, "flag") == []
+}
+
+test "the advice doesn't ask for more stock if no amount would help" {
+  set_time_limit(120s)
+  tab = open_with_stock("1.5 mL", ["Dye, 1 mM", "  Ann, 100 uM, 295 mL"])
+  expect tab.texts(css(".advice")) == ["Ask for less in some of the tubes, or get more stock."]
+  tab.click(tube_row("Ann"))
+  expect tab.texts(css(".advice"))
+    == ["No simple change cures this. Try another volume, or add a pipette under Equipment."]
 }
