@@ -125,3 +125,14 @@ pub fn draw_plan(seed: u32, count: Size) -> Plan {
   if rng.below(3) == 0 { plan.stock_on_hand = units.Volume.of(needed - rng.below(2)) }
   plan
 }
+
+pub fn stock_needed(plan: Plan, family: Family) -> Int {
+  worksheet.steps_for(Plan { ..plan, family })[0].recipe.make
+}
+
+// It has no stock, half of what it needs, just enough, or a little to spare.
+pub fn draw_tight_plan(seed: u32, count: Size) -> Plan {
+  plan = draw_plan(seed, count)
+  percent = [0, 50, 100, 102][seed % 4]
+  Plan { ..plan, stock_on_hand: stock_needed(plan, plan.family) * percent / 100 }
+}

@@ -1,5 +1,5 @@
 import ./example
-import ./helpers { Sprout, draw_plan, grow, molar, plan_from, sketch, volume }
+import ./helpers { Sprout, draw_plan, draw_tight_plan, grow, molar, plan_from, sketch, stock_needed, volume }
 import ./kit { Kit, Pipette }
 import ./proposals { Link }
 
@@ -117,17 +117,6 @@ test "each suggestion does no harm, and gives the step that it promises" (seed: 
       expect remedy.outcome.tube.id == was.tube.id and remedy.outcome.severity() < was.severity()
     }
   }
-}
-
-fn stock_needed(plan: Plan, family: Family) -> Int {
-  worksheet.steps_for(Plan { ..plan, family })[stock].recipe.make
-}
-
-// It has no stock, half of what it needs, just enough, or a little to spare.
-fn draw_tight_plan(seed: u32, count: Size) -> Plan {
-  plan = draw_plan(seed, count)
-  percent = [0, 50, 100, 102][seed % 4]
-  Plan { ..plan, stock_on_hand: stock_needed(plan, plan.family) * percent / 100 }
 }
 
 test "the stock's need only rises as far as what's on hand" (seed: u32) {

@@ -1,12 +1,13 @@
 // What's wrong with the selected tube, and what can be done about it.
 import icons { Icon }
+import ./advice { advice_for }
 import ./plan { Plan }
 import ./proposals { Change }
 import ./remedies { Remedy }
 import ./store
 import ./units { volume_text }
 import ./wording
-import ./worksheet { Flag, Step }
+import ./worksheet { Step }
 
 fn title_of(change: Change, plan: Plan) -> Text {
   match change {
@@ -31,14 +32,6 @@ fn outcome_text(step: Step, plan: Plan) -> Text {
   "{figures}. Flagged as: {left.join(", ")}"
 }
 
-// What to say when the page has nothing to offer.
-table advice(flag: Flag) -> Str {
-  :stock_short => "Ask for less in some of the tubes, or get more stock."
-  :no_vessel   => "Split it between several tubes, or add a larger vessel under Equipment."
-  :imprecise   => "Try making more of the tubes above it, or change the limit under Equipment."
-  else         => "No simple change cures this. Try another volume, or add a pipette under Equipment."
-}
-
 fn apply(remedy: Remedy) {
   store.commit_family(remedy.family)
   Window.focus("inspector")
@@ -58,7 +51,7 @@ pub view Suggestions(at: Size, step: Step) {
       <RemedyButton remedy={remedy}/>
     }
     if @offered.is_empty() and step.flags.first() is some(flag) {
-      <p class="advice">{advice(flag)}</p>
+      <p class="advice">{advice_for(store.plan, at, flag)}</p>
     }
   </section>
 }
