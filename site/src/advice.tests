@@ -1,6 +1,4 @@
-import ./helpers { draw_tight_plan, stock_needed, volume }
-import ./remedies { Remedy }
-import ./units { Volume }
+import ./helpers { draw_tight_plan, plan_from, stock_needed, volume }
 
 fn offered(plan: Plan, on_hand: Volume?, at: Size) -> List<Remedy> {
   stocked = Plan { ..plan, stock_on_hand: on_hand }
@@ -30,5 +28,18 @@ test "the advice asks for stock just when that would help, and what it names is 
     expect has.map(volume) == plan.stock_on_hand
     expect volume(needs) == stock_needed(plan, with_plenty[0].family)
     expect not offered(plan, volume(needs), at).is_empty()
+  }
+}
+
+test "the advice names no more stock than can be entered" {
+  // The stock gives Ann 99 µL, or 198 µL after the cure, and keeps 5 mL.
+  for (own_use, said) in [
+    ("9994.8 mL", "More stock would help. A suggestion needs 10 L, and you have 1 L."),
+    ("9994.9 mL", usual_advice(:diluent_out_of_range)),
+  ] {
+    plan = plan_from(["Dye, 1 mM, {own_use}", "  Ann, 990 uM, 80"])
+    expect offered(plan, none, 1).size == 1
+    expect advice_for(Plan { ..plan, stock_on_hand: volume("1 L") }, 1, :diluent_out_of_range)
+      == said
   }
 }
