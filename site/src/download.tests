@@ -23,6 +23,19 @@ test "a shortage of stock comes first, and only if there is one" {
   ]
 }
 
+test "each step says what to dilute with, and how strong its parent is" {
+  tubes = plan_from(["Fluorescein, 1 mM", "  Ann, 100 uM, 960", "    Bo, 10 uM, 160"])
+  plan = Plan { ..tubes, diluent: "PBS" }
+  top = "\u{feff}Step,Tube,Concentration,Vessel,Diluent name,Diluent,Diluent with,Transfer,Transfer with,From step,From,From concentration,Makes,Likely error,Worst error,Warnings"
+  ann = "1,Ann,100 µM,1.5 mL microtube,PBS,900 µL,P1000,100 µL,P200,0,Fluorescein,1 mM,1 mL,±1.6%,±2.3%,"
+  bo = "2,Bo,10 µM,1.5 mL microtube,PBS,162 µL,P200,18 µL,P20,1,Ann,100 µM,180 µL,±2.1%,±4.2%,"
+  expect as_csv(plan).lines() == [top, ann, bo]
+
+  shortage =
+    `0,Fluorescein,1 mM,,,,,,,,,,,,,"There isn't enough stock. You need 120 µL, and have 100 µL."`
+  expect as_csv(Plan { ..plan, stock_on_hand: volume("100") }).lines() == [top, shortage, ann, bo]
+}
+
 test "a name with commas, quotes and a line break keeps to its cell" {
   var tubes = helpers.tubes_from(["Dye, 1 mM", "  Ann, 1 uM, 180"])
   tubes[1].name = "A, \"b\"\nc"
