@@ -73,6 +73,17 @@ fn rows_for(plan: Plan) -> List<List<Text>> {
       and parent < i
   }
 
+  // Each step says what its two liquids are, and the stock's row has neither.
+  claim every i in 1..shown.size {
+    cell(result[first + i - 1], "Diluent name") == plan.diluent
+      and cell(result[first + i - 1], "From concentration")
+        == plan.strength_text(plan.family.parent_of(i).concentration)
+  }
+
+  claim if is_short {
+    cell(result[0], "Diluent name").is_empty() and cell(result[0], "From concentration").is_empty()
+  }
+
   steps = worksheet.steps_for(plan)
   rows = bench_lines.lines_for(plan, steps).map(row_for)
   if steps[stock].flags.has(:stock_short) {

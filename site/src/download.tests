@@ -26,7 +26,7 @@ test "a shortage of stock comes first, and only if there is one" {
 test "each step says what to dilute with, and how strong its parent is" {
   tubes = plan_from(["Fluorescein, 1 mM", "  Ann, 100 uM, 960", "    Bo, 10 uM, 160"])
   plan = Plan { ..tubes, diluent: "PBS" }
-  top = "\u{feff}Step,Tube,Concentration,Vessel,Diluent name,Diluent,Diluent with,Transfer,Transfer with,From step,From,From concentration,Makes,Likely error,Worst error,Warnings"
+  top = "Step,Tube,Concentration,Vessel,Diluent name,Diluent,Diluent with,Transfer,Transfer with,From step,From,From concentration,Makes,Likely error,Worst error,Warnings"
   ann = "1,Ann,100 µM,1.5 mL microtube,PBS,900 µL,P1000,100 µL,P200,0,Fluorescein,1 mM,1 mL,±1.6%,±2.3%,"
   bo = "2,Bo,10 µM,1.5 mL microtube,PBS,162 µL,P200,18 µL,P20,1,Ann,100 µM,180 µL,±2.1%,±4.2%,"
   expect as_csv(plan).lines() == [top, ann, bo]
@@ -48,7 +48,8 @@ test "a name with commas, quotes and a line break keeps to its cell" {
 
 // This reads the text as a technician would, and so covers the wording and the CSV writer too.
 test "whoever follows the download is warned of all that goes wrong" (seed: u32) {
-  plan = draw_plan(seed, 30)
+  diluent_name = ["PBS", "mQ water", "Tris, pH 7.4", `5% "DMSO"`][seed % 4]
+  plan = Plan { ..draw_plan(seed, 30), diluent: diluent_name }
   tubes = plan.family.tubes
   var held: List<Int> = [plan.stock_on_hand else volume("10 L")]
   var strengths: List<Int> = [tubes[stock].concentration]
@@ -64,10 +65,12 @@ test "whoever follows the download is warned of all that goes wrong" (seed: u32)
     expect under(sheet, "Step") == "{held.size}" and under(sheet, "Tube") == tubes[held.size].name
     source = under(sheet, "From step").to_int() else -1
     expect 0 <= source < held.size and under(sheet, "From") == tubes[source].name
+    expect molar(under(sheet, "From concentration")) == strengths[source]
+    expect under(sheet, "Diluent name") == diluent_name
 
     (transfer, diluent) = (volume(under(sheet, "Transfer")), volume(under(sheet, "Diluent")))
     expect warnings.contains("The transfer of") == has_no_pipette(transfer, plan)
-    expect warnings.contains("of diluent") == has_no_pipette(diluent, plan)
+    expect warnings.contains("of {diluent_name} is") == has_no_pipette(diluent, plan)
     match plan.kit.vessels.first_where(it => it.name == under(sheet, "Vessel")) {
       some(vessel) => expect transfer + diluent <= vessel.capacity
       none => expect warnings.contains("None of your vessels")
