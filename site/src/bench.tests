@@ -74,11 +74,12 @@ test "a printout has all that the screen says of each step" {
 }
 
 test "the download has the same steps, and no name can run as a formula" {
-  tab = open_lines(["Dye, 1 mM", "  =Ann, 100 uM, 980"])
+  tab = open_plan(Plan { ..plan_from(["Dye, 1 mM", "  =Ann, 100 uM, 980"]), diluent: "=PBS" })
   tab.click("Bench list")
   tab.click("Download CSV")
-  expect csv.rows(tab.downloads()[0].text(), ',')[1..].map(row => row.join(","))
-    == ["1,'=Ann,100 µM,1.5 mL microtube,900 µL,P1000,100 µL,P200,0,Dye,1 mL,±1.6%,±2.3%,"]
+  expect csv.rows(tab.downloads()[0].text(), ',')[1..].map(row => row.join(",")) == [
+    "1,'=Ann,100 µM,1.5 mL microtube,'=PBS,900 µL,P1000,100 µL,P200,0,Dye,1 mM,1 mL,±1.6%,±2.3%,",
+  ]
 }
 
 test "the download has every warning, and each step's source" {
@@ -86,8 +87,8 @@ test "the download has every warning, and each step's source" {
   tab.click("Bench list")
   tab.click("Download CSV")
   rows = csv.rows(tab.downloads()[0].text(), ',')
-  expect rows.map(row => row[8]) == ["From step", "", "0", "0", "2", "0", "4"]
-  expect rows.map(row => row[13])
+  expect rows.map(row => row[9]) == ["From step", "", "0", "0", "2", "0", "4"]
+  expect rows.map(row => row[15])
     == ["Warnings", shortage, anns_warnings.join(" "), imprecision, imprecision, "", ""]
 }
 

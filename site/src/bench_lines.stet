@@ -11,12 +11,14 @@ pub data Line {
   tube: Text,
   concentration: Text,
   vessel: Text,
+  diluent_name: Text,
   diluent: Text,
   diluent_tool: Text,
   transfer: Text,
   transfer_tool: Text,
   source_number: Size,
   source: Text,
+  source_concentration: Text,
   makes: Text,
   likely_error: Text,
   worst_error: Text,
@@ -25,12 +27,14 @@ pub data Line {
 
 pub Line is fields.Fields
 
-// The line names the step's own tube, parent, volumes, tools and errors.
+// The line names the step's own tube, parent, diluent, volumes, tools and errors.
 spec fn describes(line: Line, step: Step, parent: Step, plan: Plan) -> Bool {
   line.tube == step.tube.name
     and line.concentration == units.concentration_text(step.tube.concentration, plan.scale)
     and line.vessel == (step.recipe.vessel?.name else "")
     and line.source == parent.tube.name
+    and line.source_concentration == units.concentration_text(parent.tube.concentration, plan.scale)
+    and line.diluent_name == plan.diluent
     and line.transfer == volume_text(step.recipe.mix.transfer)
     and line.diluent == volume_text(step.recipe.mix.diluent)
     and line.makes == volume_text(step.recipe.make)
@@ -81,12 +85,14 @@ fn line_for(plan: Plan, steps: [Step], number: Size) -> Line {
     tube: step.tube.name,
     concentration: plan.strength_text(step.tube.concentration),
     vessel: step.recipe.vessel?.name else "",
+    diluent_name: plan.diluent,
     diluent: volume_text(step.recipe.mix.diluent),
     diluent_tool: wording.tool_text(step.diluent),
     transfer: volume_text(step.recipe.mix.transfer),
     transfer_tool: wording.tool_text(step.transfer),
     source_number: step.source,
     source: steps[step.source].tube.name,
+    source_concentration: plan.strength_text(steps[step.source].tube.concentration),
     makes: volume_text(step.recipe.make),
     likely_error: wording.likely_text(step),
     worst_error: wording.worst_text(step),

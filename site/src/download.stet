@@ -7,8 +7,9 @@ import ./wording
 import ./worksheet { Step, is_out_of_range }
 
 const headings: List<Text> = [
-  "Step", "Tube", "Concentration", "Vessel", "Diluent", "Diluent with", "Transfer",
-  "Transfer with", "From step", "From", "Makes", "Likely error", "Worst error", "Warnings",
+  "Step", "Tube", "Concentration", "Vessel", "Diluent name", "Diluent", "Diluent with", "Transfer",
+  "Transfer with", "From step", "From", "From concentration", "Makes", "Likely error",
+  "Worst error", "Warnings",
 ]
 
 // What a reader finds in a row, under a heading.
@@ -22,12 +23,14 @@ spec fn has_whole_line(row: [Text], line: Line) -> Bool {
     and cell(row, "Tube") == line.tube
     and cell(row, "Concentration") == line.concentration
     and cell(row, "Vessel") == line.vessel
+    and cell(row, "Diluent name") == line.diluent_name
     and cell(row, "Diluent") == line.diluent
     and cell(row, "Diluent with") == line.diluent_tool
     and cell(row, "Transfer") == line.transfer
     and cell(row, "Transfer with") == line.transfer_tool
     and cell(row, "From step") == "{line.source_number}"
     and cell(row, "From") == line.source
+    and cell(row, "From concentration") == line.source_concentration
     and cell(row, "Makes") == line.makes
     and cell(row, "Likely error") == line.likely_error
     and cell(row, "Worst error") == line.worst_error
@@ -101,12 +104,14 @@ fn row_for(line: Line) -> List<Text> {
     line.tube,
     line.concentration,
     line.vessel,
+    line.diluent_name,
     line.diluent,
     line.diluent_tool,
     line.transfer,
     line.transfer_tool,
     "{line.source_number}",
     line.source,
+    line.source_concentration,
     line.makes,
     line.likely_error,
     line.worst_error,

@@ -6,10 +6,10 @@ fn read_back(plan: Plan) -> List<Text> { csv.rows(as_csv(plan), ',').map(row => 
 test "each figure is under its heading, and each step names its parent's" {
   plan = plan_from(["Dye, 1 mM", "  Ann, 100 uM, 960", "    Bo, 10 uM, 160", "  Cy, 1 uM, 180"])
   expect read_back(plan) == [
-    "Step|Tube|Concentration|Vessel|Diluent|Diluent with|Transfer|Transfer with|From step|From|Makes|Likely error|Worst error|Warnings",
-    "1|Ann|100 µM|1.5 mL microtube|900 µL|P1000|100 µL|P200|0|Dye|1 mL|±1.6%|±2.3%|",
-    "2|Bo|10 µM|1.5 mL microtube|162 µL|P200|18 µL|P20|1|Ann|180 µL|±2.1%|±4.2%|",
-    "3|Cy|1 µM|1.5 mL microtube|199.8 µL|P200|0.2 µL|no pipette|0|Dye|200 µL|unknown|unknown|The transfer of 0.2 µL is too small for any of your pipettes.",
+    "Step|Tube|Concentration|Vessel|Diluent name|Diluent|Diluent with|Transfer|Transfer with|From step|From|From concentration|Makes|Likely error|Worst error|Warnings",
+    "1|Ann|100 µM|1.5 mL microtube|diluent|900 µL|P1000|100 µL|P200|0|Dye|1 mM|1 mL|±1.6%|±2.3%|",
+    "2|Bo|10 µM|1.5 mL microtube|diluent|162 µL|P200|18 µL|P20|1|Ann|100 µM|180 µL|±2.1%|±4.2%|",
+    "3|Cy|1 µM|1.5 mL microtube|diluent|199.8 µL|P200|0.2 µL|no pipette|0|Dye|1 mM|200 µL|unknown|unknown|The transfer of 0.2 µL is too small for any of your pipettes.",
   ]
   expect as_csv(plan).starts_with("\u{feff}Step,")
 }
@@ -18,7 +18,7 @@ test "a shortage of stock comes first, and only if there is one" {
   plan = plan_from(["Dye, 1 mM", "  Ann, 100 uM, 980"])
   expect read_back(Plan { ..plan, stock_on_hand: volume("120") }) == read_back(plan)
   expect read_back(Plan { ..plan, stock_on_hand: volume("119") })[1..] == [
-    "0|Dye|1 mM|||||||||||There isn't enough stock. You need 120 µL, and have 119 µL.",
+    "0|Dye|1 mM|||||||||||||There isn't enough stock. You need 120 µL, and have 119 µL.",
     read_back(plan)[1],
   ]
 }
@@ -43,7 +43,7 @@ test "a name with commas, quotes and a line break keeps to its cell" {
     as_csv(Plan { ..plan_from(["Dye, 1 mM"]), family: family.Family.of(tubes) }),
     ',',
   )[1]
-  expect row.size == 14 and row[1] == tubes[1].name and row[13].starts_with("The transfer")
+  expect row.size == 16 and row[1] == tubes[1].name and row[15].starts_with("The transfer")
 }
 
 // This reads the text as a technician would, and so covers the wording and the CSV writer too.
