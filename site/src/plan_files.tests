@@ -1,6 +1,6 @@
-import test_tabs { role }
+import test_tabs { BrowserTab, role }
 import ./helpers { plan_from }
-import ./page_helpers { column, enter, open_sample, open_text, outline_of }
+import ./page_helpers { column, enter, open_lines, open_sample, open_text, outline_of }
 
 with test_tabs
 
@@ -77,4 +77,60 @@ test "a file in which two tubes share an id isn't opened" {
   expect outline_of(tab) == "Dye .Ann ..Bo .Cy"
   open_text(tab, text)
   expect outline_of(tab) == "Dye .Di .Ed"
+}
+
+const warning = "This replaces the plan that's open, and its ticks. Undo can bring them back until the page is reloaded."
+
+fn eosin() -> Text {
+  json.encode(plan_from(["Eosin, 1 mM", "  Ann, 100 uM, 960"]))
+}
+
+// It's left on the bench list.
+fn open_with_ann_ticked() -> BrowserTab {
+  tab = open_lines(["Fluorescein, 1 mM", "  Ann, 100 uM, 960", "    Bo, 10 uM, 160"])
+  tab.click("Bench list")
+  tab.click("Made tube 1")
+  tab
+}
+
+test "Open asks first, and only Replace takes the plan and its ticks" {
+  set_time_limit(120s)
+  tab = open_with_ann_ticked()
+  open_text(tab, eosin())
+  expect tab.is_visible(warning)
+  tab.click("Cancel")
+  expect not tab.is_visible(warning) and tab.is_disabled("Undo")
+  tab.reload()
+  tab.click("Bench list")
+  expect tab.is_visible("Fluorescein, 1 mM") and tab.is_checked("Made tube 1")
+
+  open_text(tab, eosin())
+  tab.click("Replace")
+  expect tab.is_visible("Eosin, 1 mM") and not tab.is_checked("Made tube 1")
+  tab.click("Undo")
+  expect tab.is_visible("Fluorescein, 1 mM") and tab.is_checked("Made tube 1")
+}
+
+test "Escape declines too, and the same file can then be chosen again" {
+  set_time_limit(120s)
+  tab = open_with_ann_ticked()
+  open_text(tab, eosin())
+  tab.press("escape")
+  expect not tab.is_visible(warning) and tab.is_disabled("Undo")
+  expect tab.is_visible("Fluorescein, 1 mM") and tab.is_checked("Made tube 1")
+  open_text(tab, eosin())
+  expect tab.is_visible(warning)
+}
+
+test "a file that isn't a plan gets its notice, and no question" {
+  tab = open_sample()
+  open_text(tab, "hello")
+  expect tab.is_visible("That file isn't a plan that this page can use.")
+  expect not tab.is_visible(warning) and outline_of(tab) == "Dye .Ann ..Bo .Cy"
+}
+
+test "New plan gives the same warning as Open" {
+  tab = open_sample()
+  tab.click("New plan")
+  expect tab.has_text(role(:dialog), "{warning} Your equipment stays. Or load the example.")
 }
