@@ -1,5 +1,6 @@
 // Plans a morning's dilutions. This is the frame round the three screens.
 import icons { Icon }
+import widgets/dialog
 import widgets/shortcuts
 import widgets/tabs
 import widgets/toasts
@@ -10,6 +11,9 @@ import ./help { Action, Help }
 import ./plan_files { PlanButtons }
 import ./planner { Planner }
 import ./store
+
+// Opening a file never replaces the plan until the person has agreed to it.
+claim before plan_files.take_over(_) { dialog.confirm returned true }
 
 table Screen | label: Str {
   plan       | "Plan"

@@ -25,9 +25,18 @@ fn save_file() {
 action open_file(file: File) {
   restart if running
 
+  // app.stet claims that `take_over` waits for a yes, so nothing else here may change the plan.
+  claim never uses store.go_to except [take_over]
+
   text = await Files.read_text(file)
   opened = json.try_decode<Plan>(text else "")
     else return toasts.show("That file isn't a plan that this page can use.", kind: :error)
+  take_over(opened)
+}
+
+action take_over(opened: Plan) {
+  restart if running
+
   switch_to(opened)
   if opened.kit == store.plan.kit { return toasts.show("Opened the plan.") }
 

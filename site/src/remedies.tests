@@ -1,5 +1,7 @@
 import ./example
-import ./helpers { Sprout, draw_plan, draw_tight_plan, grow, molar, plan_from, sketch, stock_needed, volume }
+import ./helpers {
+  Sprout, draw_plan, draw_tight_plan, grow, molar, plan_from, sketch, stock_needed, volume,
+}
 import ./kit { Kit, Pipette }
 import ./proposals { Link }
 
