@@ -52,6 +52,7 @@ view Page() {
       </tabs.Panel>
     </main>
     if @shows_help { <Help on.close={@shows_help = false}/> }
+    <dialog.ConfirmDialog/>
     <tooltips.Tooltips/>
     <toasts.ToastList/>
   </div>

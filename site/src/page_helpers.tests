@@ -43,10 +43,15 @@ pub fn enter(tab: BrowserTab, field: Str, text: Str) {
   tab.press("enter")
 }
 
-// Opens a file that has this text.
-pub fn open_text(tab: BrowserTab, text: Str) {
+// Gives Open a file that has this text.
+pub fn choose_text(tab: BrowserTab, text: Str) {
   tab.add_file("plan.json", "application/json", text.bytes)
   tab.type(css("input[type=file]"), "plan.json")
+}
+
+pub fn open_text(tab: BrowserTab, text: Str) {
+  choose_text(tab, text)
+  tab.click("Replace")
 }
 
 pub fn tube_row(name: Str) -> Text { css(".tube-line .label", text: name) }

@@ -3,6 +3,7 @@ import browser
 import icons { Icon }
 import json
 import uploads
+import widgets/dialog
 import widgets/toasts
 import ./attempts { problem_with }
 import ./example
@@ -11,6 +12,8 @@ import ./form_dialog { FormDialog }
 import ./plan { Plan }
 import ./store
 import ./units
+
+const replacement_warning = "This replaces the plan that's open, and its ticks. Undo can bring them back until the page is reloaded."
 
 fn switch_to(plan: Plan) {
   store.start_batch(Plan { ..plan, kit: store.plan.kit })
@@ -31,9 +34,17 @@ action open_file(file: File) {
   text = await Files.read_text(file)
   opened = json.try_decode<Plan>(text else "")
     else return toasts.show("That file isn't a plan that this page can use.", kind: :error)
-  take_over(opened)
+  if await dialog.confirm(
+    "Open this plan?",
+    detail: replacement_warning,
+    accept: "Replace",
+    is_destructive: true,
+  ) {
+    take_over(opened)
+  }
 }
 
+// Its offer of equipment lasts until another file takes over, and not just until one is read.
 action take_over(opened: Plan) {
   restart if running
 
@@ -115,7 +126,7 @@ view NewPlanDialog(on.start, on.close) {
       <label>"Diluted with" <input value={edit @diluent}/></label>
     </div>
     <p class="muted">
-      "This replaces the plan that's open, which Undo can bring back. Your equipment stays. Or "
+      "{replacement_warning} Your equipment stays. Or "
       <button type="button" class="link" on.click={start(example.example_plan())}>
         "load the example"
       </button>

@@ -1,6 +1,6 @@
 import test_tabs { BrowserTab, role }
 import ./helpers { plan_from }
-import ./page_helpers { column, enter, open_lines, open_sample, open_text, outline_of }
+import ./page_helpers { choose_text, column, enter, open_lines, open_sample, open_text, outline_of }
 
 with test_tabs
 
@@ -48,7 +48,7 @@ test "a saved copy opens again, and its equipment is only taken if that's asked 
 
 test "a file that breaks the rules isn't opened" {
   tab = open_sample()
-  open_text(tab, tampered())
+  choose_text(tab, tampered())
   expect tab.is_visible("That file isn't a plan that this page can use.")
   expect outline_of(tab) == "Dye .Ann ..Bo .Cy"
 }
@@ -72,7 +72,7 @@ test "a plan that's opened starts with no ticks, even if it was made before" {
 test "a file in which two tubes share an id isn't opened" {
   tab = open_sample()
   text = json.encode(plan_from(["Dye, 1 mM", "  Di, 100 uM", "  Ed, 100 uM"]))
-  open_text(tab, text.replace(`"id":3`, `"id":2`))
+  choose_text(tab, text.replace(`"id":3`, `"id":2`))
   expect tab.is_visible("That file isn't a plan that this page can use.")
   expect outline_of(tab) == "Dye .Ann ..Bo .Cy"
   open_text(tab, text)
@@ -96,7 +96,7 @@ fn open_with_ann_ticked() -> BrowserTab {
 test "Open asks first, and only Replace takes the plan and its ticks" {
   set_time_limit(120s)
   tab = open_with_ann_ticked()
-  open_text(tab, eosin())
+  choose_text(tab, eosin())
   expect tab.is_visible(warning)
   tab.click("Cancel")
   expect not tab.is_visible(warning) and tab.is_disabled("Undo")
@@ -104,7 +104,7 @@ test "Open asks first, and only Replace takes the plan and its ticks" {
   tab.click("Bench list")
   expect tab.is_visible("Fluorescein, 1 mM") and tab.is_checked("Made tube 1")
 
-  open_text(tab, eosin())
+  choose_text(tab, eosin())
   tab.click("Replace")
   expect tab.is_visible("Eosin, 1 mM") and not tab.is_checked("Made tube 1")
   tab.click("Undo")
@@ -114,17 +114,39 @@ test "Open asks first, and only Replace takes the plan and its ticks" {
 test "Escape declines too, and the same file can then be chosen again" {
   set_time_limit(120s)
   tab = open_with_ann_ticked()
-  open_text(tab, eosin())
+  choose_text(tab, eosin())
   tab.press("escape")
   expect not tab.is_visible(warning) and tab.is_disabled("Undo")
   expect tab.is_visible("Fluorescein, 1 mM") and tab.is_checked("Made tube 1")
-  open_text(tab, eosin())
+  choose_text(tab, eosin())
   expect tab.is_visible(warning)
+}
+
+test "a file that's declined leaves the last one's offer of equipment" {
+  set_time_limit(120s)
+  tab = open_sample()
+  var saved = plan_from(["Eosin, 1 mM", "  Ann, 100 uM, 960"])
+  saved.kit.error_limit = 1
+  open_text(tab, json.encode(saved))
+  choose_text(tab, eosin())
+  tab.click("Cancel")
+  tab.click("Use its equipment")
+  expect column(tab, "flag") == ["Imprecise"]
+}
+
+test "the keys don't change the plan behind the question" {
+  set_time_limit(120s)
+  tab = open_sample()
+  open_text(tab, eosin())
+  choose_text(tab, eosin())
+  tab.press("control+z")
+  tab.click("Cancel")
+  expect outline_of(tab) == "Eosin .Ann"
 }
 
 test "a file that isn't a plan gets its notice, and no question" {
   tab = open_sample()
-  open_text(tab, "hello")
+  choose_text(tab, "hello")
   expect tab.is_visible("That file isn't a plan that this page can use.")
   expect not tab.is_visible(warning) and outline_of(tab) == "Dye .Ann ..Bo .Cy"
 }
