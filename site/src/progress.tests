@@ -80,6 +80,15 @@ test "a tick stays with its tube through a new name and a new place in the list"
   expect ticked(tab) == ["Ann, 100 µM", "Bo, 100 µM", "Di, 10 µM"]
 }
 
+test "the ticks stay through a new name for the stock or the diluent" {
+  set_time_limit(120s)
+  tab = open_ticked()
+  enter(tab, "Name", "Eosin")
+  enter(tab, "Diluent", "Tris")
+  expect ticked(tab) == ["Ann, 100 µM", "Bo, 100 µM", "Cy, 10 µM"]
+  expect tab.is_visible("Eosin, 1 mM") and tab.is_visible("Tris")
+}
+
 test "a new tube doesn't get the tick of one just like it that was removed" {
   set_time_limit(120s)
   tab = open_ticked()
