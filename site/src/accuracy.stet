@@ -1,5 +1,6 @@
 // How far a tube's real concentration may be from its label, given the pipettes' tolerances. All
 // figures are shares of the label, and take the stock to be exact.
+import json { Json }
 import ./kit { Measure }
 import ./volumes { Mix }
 
@@ -8,6 +9,8 @@ import ./volumes { Mix }
 // errors of measuring in quadrature. `lowest` and `highest` are what the tube holds if every
 // measurement on the way to it is off by its whole tolerance, in the same direction.
 pub type Accuracy { as_listed: F64, spread: F64, lowest: F64, highest: F64 }
+
+pub Accuracy is Json
 
 pub const exact = Accuracy { as_listed: 1.0, spread: 0.0, lowest: 1.0, highest: 1.0 }
 

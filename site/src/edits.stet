@@ -8,19 +8,28 @@ pub fn add(family: Family, parent: Size, tube: Tube) -> Family {
   Family.of(tubes)
 }
 
-// Changes a tube's details, and leaves it where it is.
+// Changes a tube's details, and leaves it where it is. All that was made from it, however far down,
+// owes its strength to it.
 pub fn update(family: Family, at: Size, tube: Tube) -> Family {
+  was = family.tubes[at]
+  if tube.concentration != was.concentration {
+    branch = family.tubes[at..family.end_of_branch(at)]
+    if branch.first_where(it => it.made is not none) is some(it) { fail Refusal.already_made(it) }
+  }
+
   var tubes = family.tubes
-  tubes[at] = Tube { ..tube, id: tubes[at].id, depth: tubes[at].depth }
+  tubes[at] = Tube { ..tube, id: was.id, depth: was.depth, made: was.made, lost: was.lost }
   Family.of(tubes)
 }
 
-// Removes one tube. What was made from it is made from its parent instead.
+// Removes one tube. What was made from it is made from its parent instead. What it has taken
+// from its parent stays taken.
 pub fn remove(family: Family, at: Size) -> Family {
   if at == stock { fail Refusal.stock_is_fixed }
 
   end = family.end_of_branch(at)
-  tubes = family.tubes
+  var tubes = family.tubes
+  tubes[family.parents[at]].lost += tubes[at].taken_from_parent()
   Family.of(tubes[..at] + indented(tubes[at + 1..end], -1) + tubes[end..])
 }
 

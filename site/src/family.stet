@@ -1,5 +1,6 @@
 // The outline of tubes. A Family can only be made by `Family.of`, so none ever breaks the claims
 // below, whether it comes from an edit, a suggestion or a saved file.
+import ./made { Made, label_for }
 import ./units { Concentration, Volume }
 
 pub const max_tubes = 200
@@ -21,6 +22,10 @@ pub data Tube {
   remainder: Volume? = none,
   // How far the tube is indented.
   depth: Size = 0,
+  // It's none until the tube is ticked.
+  made: Made? = none,
+  // What was taken from it for tubes that have since been removed or thrown away.
+  lost: Int where it >= 0 = 0,
 }
 
 // `parents[i]` is the position of the tube that `tubes[i]` is made from. The stock's is its own.
@@ -32,6 +37,17 @@ pub type Family { pub readonly tubes: List<Tube>, pub readonly parents: List<Siz
   claim @tubes.all_distinct(tube => tube.id)
   // No tube is stronger than its parent.
   claim every i in 1..@tubes.size { @tubes[i].concentration <= @tubes[@parents[i]].concentration }
+  // A ticked tube has the parent, the concentration and the least volume that it was made with.
+  claim @tubes[stock].made is none
+  claim every i in 1..@tubes.size { is_as_made(@tubes[i], @tubes[@parents[i]]) }
+
+spec fn is_as_made(tube: Tube, parent: Tube) -> Bool {
+  record = tube.made else return true
+  tube.concentration == record.label.concentration
+    and tube.at_least == record.label.at_least
+    and parent.id == record.label.parent
+    and parent.concentration == record.label.parent_concentration
+}
 
 // A tube's parent is the nearest one above it that's indented less, and it's one level less.
 spec fn is_indented_under(tubes: [Tube], child: Int, parent: Int) -> Bool {
@@ -43,11 +59,13 @@ spec fn is_indented_under(tubes: [Tube], child: Int, parent: Int) -> Bool {
 spec fn is_good_outline(tubes: [Tube]) -> Bool {
   1 <= tubes.size <= max_tubes
     and tubes[stock].depth == 0
+    and tubes[stock].made is none
     and tubes.all_distinct(tube => tube.id)
     and every child in 1..tubes.size {
       any parent in 0..child {
         is_indented_under(tubes, child, parent)
           and tubes[child].concentration <= tubes[parent].concentration
+          and is_as_made(tubes[child], tubes[parent])
       }
     }
 }
@@ -58,20 +76,27 @@ pub type Refusal =
   | not_an_outline
   | made_from_itself
   | stock_is_fixed
+  | already_made(Tube)
+  | parent_not_made(Tube)
 
 pub fn Family.of(take tubes: List<Tube>) -> Family {
-  claim if succeeds { result.tubes == old tubes }
+  claim if succeeds { identical(result.tubes, old tubes) }
   claim if is_good_outline(old tubes) { succeeds }
 
   if tubes.size > max_tubes { fail Refusal.too_many_tubes }
   if tubes.is_empty() or tubes[stock].depth != 0 { fail Refusal.not_an_outline }
   if Set.of(tubes.map(tube => tube.id)).size != tubes.size { fail Refusal.not_an_outline }
+  if tubes[stock].made is not none { fail Refusal.stock_is_fixed }
 
   var parents: List<Size> = [stock]
   for i in 1..tubes.size {
     parent = tubes[..i].find_last_where(above => above.depth < tubes[i].depth)
       else fail Refusal.not_an_outline
     if tubes[parent].depth + 1 != tubes[i].depth { fail Refusal.not_an_outline }
+    if tubes[i].made is some(record) and record.label != label_for(tubes[i], tubes[parent]) {
+      fail Refusal.already_made(tubes[i])
+    }
+
     if tubes[i].concentration > tubes[parent].concentration {
       fail Refusal.stronger_than_parent(tubes[i], tubes[parent])
     }
@@ -99,6 +124,11 @@ pub fn Family.position_of(self, id: Int) -> Size? {
 }
 
 pub fn Family.parent_of(self, at: Size) -> read Tube { @tubes[@parents[at]] }
+
+// What a ticked tube has taken out of the parent that it has now.
+pub fn Tube.taken_from_parent(self) -> Int {
+  if @made is some(record) and not record.is_from_old_parent { record.mix.transfer } else { 0 }
+}
 
 // The positions of the tubes that are made straight from this one.
 pub fn Family.children_of(self, at: Size) -> List<Size> {

@@ -4,6 +4,7 @@ import ./edits
 import ./family { Family, Tube }
 import ./kit { Kit, Pipette, Vessel }
 import ./plan { Plan }
+import ./rack
 import ./units
 import ./worksheet
 
@@ -43,6 +44,18 @@ pub fn sketch(family: Family) -> Text {
 
 pub fn plan_from(lines: [Str]) -> Plan {
   Plan { scale: :molar, family: family_from(lines), kit: kit.usual_kit() }
+}
+
+// Ticks the tubes at these positions, in this order.
+pub fn with_ticks(plan: Plan, positions: [Size]) -> Plan {
+  var next = copy plan
+  for at in positions { next.family = rack.tick(next, at) catch _ { panic("it can't be ticked") } }
+  next
+}
+
+// Ann is 990 + 110 µL, with 62 to spare, and Bo is 162 + 18 µL, with none.
+pub fn ann_and_bo() -> Plan {
+  Plan { ..plan_from(["Dye, 1 mM", "  Ann, 100 uM, 1 mL", "    Bo, 10 uM, 160"]), diluent: "PBS" }
 }
 
 // Generated tests describe a tube like this, since few lists of random tubes are an outline.

@@ -17,6 +17,8 @@ pub fn refusal_text(refusal: Refusal, plan: Plan) -> Text {
     :not_an_outline => "Every tube has to descend from the stock."
     :made_from_itself => "A tube can't be made from itself."
     :stock_is_fixed => "The stock stays at the top."
+    :already_made(tube) => "{tube.name} is already made."
+    :parent_not_made(parent) => "Make {parent.name} first."
   }
 }
 
