@@ -6,6 +6,7 @@ import ./kit { Kit, Pipette, Vessel }
 import ./plan { Plan }
 import ./rack
 import ./units
+import ./wording
 import ./worksheet
 
 pub fn volume(text: Str) -> units.Volume {
@@ -51,6 +52,25 @@ pub fn with_ticks(plan: Plan, positions: [Size]) -> Plan {
   var next = copy plan
   for at in positions { next.family = rack.tick(next, at) catch _ { panic("it can't be ticked") } }
   next
+}
+
+// Adds a tube as the last of those under `parent`.
+pub fn with_tube(plan: Plan, parent: Size, line: Str) -> Plan {
+  tube = Tube { ..tubes_from([line])[0], id: plan.family.unused_id() }
+  Plan { ..plan, family: edits.add(plan.family, parent, tube) catch _ { panic("it can't be added") } }
+}
+
+pub fn with_need(plan: Plan, at: Size, own_use: Str) -> Plan {
+  tube = Tube { ..plan.family.tubes[at], own_use: volume(own_use) }
+  Plan { ..plan, family: edits.update(plan.family, at, tube) catch _ { panic("it's never refused") } }
+}
+
+// Each flag's tube, its label and its warning.
+pub fn troubles(plan: Plan) -> List<Text> {
+  worksheet.steps_for(plan).flat_map(step => step.flags.map(flag => {
+    label = wording.flag_label(flag, step, plan.kit)
+    "{step.tube.name}, {label}: {wording.flag_sentence(flag, step, plan)}"
+  }))
 }
 
 // Ann is 990 + 110 µL, with 62 to spare, and Bo is 162 + 18 µL, with none.

@@ -1,6 +1,7 @@
 // Works from the last tube back to the stock, to find how much of each to make.
 import ./family { Family, Tube, stock }
 import ./kit { Vessel }
+import ./made { Made }
 import ./rounding
 import ./units { Concentration, nanoliter }
 
@@ -14,14 +15,41 @@ pub data Recipe {
   // The volume to make. For the stock, it's the volume to have ready.
   make: Int,
   mix: Mix,
+  // All that's been taken from it, and its unticked children's transfers.
   for_children: Int,
   remainder: Int,
   // It's none if no vessel is large enough.
   vessel: Vessel?,
 }
 
+// What's over once the tube has met every need. Only a ticked tube's can be less than nothing.
+pub fn Recipe.spare(self, tube: Tube) -> Int {
+  held = if tube.made is none { @make } else { @mix.total() }
+  held - tube.own_use - @for_children - @remainder
+}
+
+// An unticked tube is planned to hold enough. A ticked one stays as it was mixed, whatever it
+// needs.
+pub spec fn is_enough_or_made(
+  recipe: Recipe,
+  tube: Tube,
+  drawn_by_children: Int,
+  vessels: [Vessel],
+) -> Bool {
+  record = tube.made else return holds_enough(recipe, tube, tube.lost + drawn_by_children, vessels)
+  recipe.make == record.make
+    and recipe.mix == record.mix
+    and recipe.vessel == record.vessel
+    and recipe.for_children == tube.lost + drawn_by_children
+    and if (tube.remainder else record.vessel?.remainder) is some(kept) {
+      recipe.remainder == kept
+    } else {
+      is_most_kept(recipe.remainder, vessels)
+    }
+}
+
 // The rule for one tube, in terms of what's poured in and what's drawn out.
-pub spec fn holds_enough(
+spec fn holds_enough(
   recipe: Recipe,
   tube: Tube,
   drawn_by_children: Int,
@@ -43,18 +71,21 @@ spec fn has_right_remainder(recipe: Recipe, tube: Tube, vessels: [Vessel]) -> Bo
       and tube.own_use + recipe.for_children + recipe.remainder <= vessel.capacity
   }
 
-  if vessels.is_empty() { return recipe.remainder == 0 }
+  is_most_kept(recipe.remainder, vessels)
+}
 
-  vessels.all(it => it.remainder <= recipe.remainder)
-    and vessels.any(it => it.remainder == recipe.remainder)
+spec fn is_most_kept(remainder: Int, vessels: [Vessel]) -> Bool {
+  if vessels.is_empty() { return remainder == 0 }
+
+  vessels.all(it => it.remainder <= remainder) and vessels.any(it => it.remainder == remainder)
 }
 
 // "Make at least" is honored. Beyond that, rounding adds no more than a tenth to what's needed, and
-// no more than 0.5% to what's listed.
+// no more than 0.5% to what's listed. A ticked tube may have come to need less than was made.
 pub spec fn makes_what_was_asked(recipe: Recipe, tube: Tube) -> Bool {
   needed = tube.own_use + recipe.for_children + recipe.remainder
   recipe.make >= tube.at_least
-    and (recipe.make == tube.at_least or 10 * recipe.make <= 11 * needed)
+    and (tube.made is not none or recipe.make == tube.at_least or 10 * recipe.make <= 11 * needed)
     and 200 * (recipe.mix.transfer + recipe.mix.diluent) <= 201 * recipe.make
 }
 
@@ -64,8 +95,10 @@ pub spec fn is_just_enough_stock(recipe: Recipe, tube: Tube) -> Bool {
 }
 
 // A vessel with 11% to spare is large enough however the volumes are rounded. So the tube gets that
-// one or a smaller one, and isn't flagged for having none.
+// one or a smaller one, and isn't flagged for having none. A ticked tube is already in its vessel.
 pub spec fn passes_over_no_vessel(recipe: Recipe, tube: Tube, vessels: [Vessel]) -> Bool {
+  if tube.made is not none { return true }
+
   every other in vessels {
     needed = tube.own_use + recipe.for_children + (tube.remainder else other.remainder)
     if 111 * max(needed, tube.at_least) <= 100 * other.capacity {
@@ -74,32 +107,39 @@ pub spec fn passes_over_no_vessel(recipe: Recipe, tube: Tube, vessels: [Vessel])
   }
 }
 
-// All that's poured into a tube goes into its vessel, which is one of those that are listed.
-pub spec fn fits_its_vessel(recipe: Recipe, vessels: [Vessel]) -> Bool {
+// All that's poured into a tube goes into its vessel, which is one of those that are listed
+// unless the tube is already made.
+pub spec fn fits_its_vessel(recipe: Recipe, tube: Tube, vessels: [Vessel]) -> Bool {
   vessel = recipe.vessel else return true
-  vessels.has(vessel) and recipe.mix.transfer + recipe.mix.diluent <= vessel.capacity
+  (tube.made is not none or vessels.has(vessel))
+    and recipe.mix.transfer + recipe.mix.diluent <= vessel.capacity
 }
 
 // What the tubes from `first` on take out of the one at `parent`.
 pub spec fn drawn_from(parent: Int, first: Int, family: Family, recipes: [Recipe]) -> Int {
   range_list(first, recipes.size)
-    .sum(i => if family.parents[i] == parent { recipes[i].mix.transfer } else { 0 })
+    .sum(i => if draws_on(family, i, parent) { recipes[i].mix.transfer } else { 0 })
+}
+
+// What came out of a tube that was thrown away doesn't count against the one that replaces it.
+spec fn draws_on(family: Family, child: Int, parent: Int) -> Bool {
+  family.parents[child] == parent and family.tubes[child].made?.is_from_old_parent != true
 }
 
 // Returns a recipe for each tube, in the outline's order.
 pub fn work_back(family: Family, vessels: [Vessel]) -> List<Recipe> {
   claim result.size == family.tubes.size
 
-  // Every tube holds enough for its own use, all its children and its unusable remainder.
+  // Every unticked tube holds enough for its own use, all its children and its unusable remainder.
   claim every i, tube in family.tubes {
-    holds_enough(result[i], tube, drawn_from(i, 1, family, result), vessels)
+    is_enough_or_made(result[i], tube, drawn_from(i, 1, family, result), vessels)
   }
 
   claim every i, tube in family.tubes { passes_over_no_vessel(result[i], tube, vessels) }
   claim every i in 1..result.size { makes_what_was_asked(result[i], family.tubes[i]) }
   claim is_just_enough_stock(result[stock], family.tubes[stock])
 
-  claim every i in 1..result.size { fits_its_vessel(result[i], vessels) }
+  claim every i in 1..result.size { fits_its_vessel(result[i], family.tubes[i], vessels) }
   claim every i in 1..result.size {
     is_true_to_label(
       result[i].mix,
@@ -115,16 +155,26 @@ pub fn work_back(family: Family, vessels: [Vessel]) -> List<Recipe> {
     invariant every k in 0..count { drawn[k] == drawn_from(k, i, family, recipes) }
 
     // A tube's children all come after it, so its own recipe is final once it's been reached.
-    invariant every k in i..count { holds_enough(recipes[k], family.tubes[k], drawn[k], vessels) }
+    invariant every k in i..count {
+      is_enough_or_made(recipes[k], family.tubes[k], drawn[k], vessels)
+    }
 
     spec before = recipes
     spec drawn_before = drawn
     prove family.parents[i] < i
     recipes[i] = recipe_for(family.tubes[i], family.parent_of(i).concentration, drawn[i], vessels)
-    drawn[family.parents[i]] += recipes[i].mix.transfer
+    drawn[family.parents[i]] += if family.tubes[i].made is none {
+      recipes[i].mix.transfer
+    } else {
+      family.tubes[i].taken_from_parent()
+    }
+
     prove every k in i..count { drawn[k] == drawn_before[k] }
-    prove holds_enough(recipes[i], family.tubes[i], drawn[i], vessels)
-    prove every k in i + 1..count { holds_enough(recipes[k], family.tubes[k], drawn[k], vessels) }
+    prove is_enough_or_made(recipes[i], family.tubes[i], drawn[i], vessels)
+    prove every k in i + 1..count {
+      is_enough_or_made(recipes[k], family.tubes[k], drawn[k], vessels)
+    }
+
     prove every k in 0..count {
       drawn_from(k, i + 1, family, recipes) == drawn_from(k, i + 1, family, before)
     }
@@ -147,24 +197,39 @@ const empty_recipe = Recipe {
   vessel: none,
 }
 
-fn recipe_for(tube: Tube, source: Concentration, for_children: Int, vessels: [Vessel]) -> Recipe {
-  require tube.concentration <= source and for_children >= 0
-  claim holds_enough(result, tube, for_children, vessels) and result.mix.transfer >= 0
+fn recipe_for(tube: Tube, source: Concentration, drawn: Int, vessels: [Vessel]) -> Recipe {
+  require tube.concentration <= source and drawn >= 0
+  proved require if tube.made is some(record) {
+    record.label.concentration == tube.concentration
+      and record.label.at_least == tube.at_least
+      and record.label.parent_concentration == source
+  }
+
+  claim is_enough_or_made(result, tube, drawn, vessels) and result.mix.transfer >= 0
   claim is_true_to_label(result.mix, tube.concentration, source)
-  claim fits_its_vessel(result, vessels) and passes_over_no_vessel(result, tube, vessels)
+  claim fits_its_vessel(result, tube, vessels) and passes_over_no_vessel(result, tube, vessels)
   claim makes_what_was_asked(result, tube)
+
+  for_children = tube.lost + drawn
+  if tube.made is some(record) { return made_recipe(tube, record, for_children, vessels) }
 
   (vessel, remainder) = choose_vessel(tube, source, for_children, vessels)
   make = volume_to_make(tube, for_children, remainder)
   Recipe { make, mix: mix_for(make, tube.concentration, source), for_children, remainder, vessel }
 }
 
+fn made_recipe(tube: Tube, record: Made, for_children: Int, vessels: [Vessel]) -> Recipe {
+  remainder = tube.remainder else record.vessel?.remainder else most_kept(vessels)
+  Recipe { make: record.make, mix: record.mix, for_children, remainder, vessel: record.vessel }
+}
+
 // The stock is already made, so it's taken as it is.
-fn stock_recipe(tube: Tube, for_children: Int, vessels: [Vessel]) -> Recipe {
-  require for_children >= 0
-  claim holds_enough(result, tube, for_children, vessels)
+fn stock_recipe(tube: Tube, drawn: Int, vessels: [Vessel]) -> Recipe {
+  require drawn >= 0
+  claim holds_enough(result, tube, tube.lost + drawn, vessels)
   claim passes_over_no_vessel(result, tube, vessels) and is_just_enough_stock(result, tube)
 
+  for_children = tube.lost + drawn
   (vessel, remainder) = choose_vessel(tube, tube.concentration, for_children, vessels)
   make = rounding.dial_up(tube.own_use + for_children + remainder)
   Recipe { make, mix: Mix { transfer: make, diluent: 0 }, for_children, remainder, vessel }
@@ -192,8 +257,10 @@ fn choose_vessel(
     vessels.filter(it => has_room(it, tube, source, for_children)).min_by(it => it.capacity)
   if smallest is some(vessel) { return (vessel, tube.remainder else vessel.remainder) }
 
-  (none, tube.remainder else vessels.map(it => it.remainder).max() else 0)
+  (none, tube.remainder else most_kept(vessels))
 }
+
+fn most_kept(vessels: [Vessel]) -> Int { vessels.map(it => it.remainder).max() else 0 }
 
 fn has_room(vessel: Vessel, tube: Tube, source: Concentration, for_children: Int) -> Bool {
   require tube.concentration <= source and for_children >= 0

@@ -30,6 +30,8 @@ pub fn flag_label(flag: Flag, step: Step, kit: Kit) -> Text {
     :no_vessel => "No vessel fits"
     :imprecise => "Imprecise"
     :stock_short => "Not enough stock"
+    :runs_short => "Runs short"
+    :parent_runs_out => "Parent runs out"
   }
 }
 
@@ -64,7 +66,13 @@ pub fn flag_sentence(flag: Flag, step: Step, plan: Plan) -> Text {
     }
     :stock_short =>
       "You need {volume_text(recipe.make)}, and have {volume_text(plan.stock_on_hand else 0)}."
+    :runs_short => shortfall_text(step.tube.name, step)
+    :parent_runs_out => shortfall_text(plan.family.tubes[step.source].name, step)
   }
+}
+
+fn shortfall_text(name: Str, step: Step) -> Text {
+  "{name} is {volume_text(step.shortfall)} short."
 }
 
 // For the bench list, where the stock has no line of its own to carry the warning.

@@ -3,10 +3,18 @@ import ./accuracy { Accuracy }
 import ./family { Tube, stock }
 import ./kit { Kit, Measure }
 import ./plan { Plan }
+import ./shortages { goes_without, lack_of }
 import ./units { Concentration }
-import ./volumes { Recipe, drawn_from, holds_enough, is_true_to_label }
+import ./volumes { Recipe, drawn_from, is_enough_or_made, is_true_to_label }
 
-pub type Flag = transfer_out_of_range | diluent_out_of_range | no_vessel | imprecise | stock_short
+pub type Flag =
+  | transfer_out_of_range
+  | diluent_out_of_range
+  | no_vessel
+  | imprecise
+  | stock_short
+  | runs_short
+  | parent_runs_out
 
 pub data Step {
   tube: Tube,
@@ -18,6 +26,8 @@ pub data Step {
   // It's none if this tube, or one that it descends from, can't be measured.
   accuracy: Accuracy?,
   flags: List<Flag>,
+  // How short it is if it runs short, and how short its parent is if that runs out.
+  shortfall: Int = 0,
 }
 
 pub spec fn is_out_of_range(volume: Int, kit: Kit) -> Bool {
@@ -27,7 +37,16 @@ pub spec fn is_out_of_range(volume: Int, kit: Kit) -> Bool {
 spec fn is_flagged_rightly(step: Step, kit: Kit) -> Bool {
   step.flags.has(:transfer_out_of_range) == is_out_of_range(step.recipe.mix.transfer, kit)
     and step.flags.has(:diluent_out_of_range) == is_out_of_range(step.recipe.mix.diluent, kit)
-    and step.flags.has(:no_vessel) == (step.recipe.vessel is none)
+    and step.flags.has(:no_vessel) == lacks_vessel(step, kit)
+}
+
+// A ticked tube keeps its vessel, but its flag goes by those that are listed.
+spec fn lacks_vessel(step: Step, kit: Kit) -> Bool {
+  if step.tube.made is none { return step.recipe.vessel is none }
+
+  every it in kit.vessels {
+    it.capacity < step.recipe.mix.transfer + step.recipe.mix.diluent
+  }
 }
 
 // A volume that's in range is given a listed pipette that can measure it.
@@ -42,8 +61,14 @@ spec fn has_right_tools(step: Step, kit: Kit) -> Bool {
 }
 
 // An error over the limit is flagged. So is a tube whose error is unknown, unless that comes from
-// its parent.
+// its parent. A ticked tube keeps the error that it was made with.
 spec fn owns_up_to_error(step: Step, parent: Step, kit: Kit) -> Bool {
+  if step.tube.made is some(record) {
+    return identical(step.accuracy, record.accuracy)
+      and step.flags.has(:imprecise)
+        == (step.accuracy is some(kept) and kept.likely() * 100.0 > F64(kit.error_limit))
+  }
+
   known = step.accuracy
     else return not step.flags.has(:imprecise)
       and (parent.accuracy is none
@@ -60,7 +85,7 @@ pub fn steps_for(plan: Plan) -> List<Step> {
   spec recipes_shown = result.map(step => step.recipe)
   claim result.size == family.tubes.size
   claim every i, step in result {
-    step.tube == family.tubes[i] and step.source == family.parents[i]
+    identical(step.tube, family.tubes[i]) and step.source == family.parents[i]
   }
 
   // The bench list makes parents before children.
@@ -76,11 +101,33 @@ pub fn steps_for(plan: Plan) -> List<Step> {
   }
 
   // No tube overflows without a warning.
-  claim every i in 1..result.size { volumes.fits_its_vessel(result[i].recipe, plan.kit.vessels) }
+  claim every i in 1..result.size {
+    volumes.fits_its_vessel(result[i].recipe, result[i].tube, plan.kit.vessels)
+  }
 
   // Nobody runs out partway through, and no tube is mixed to the wrong strength.
   claim every i, step in result {
-    holds_enough(step.recipe, step.tube, drawn_from(i, 1, family, recipes_shown), plan.kit.vessels)
+    is_enough_or_made(
+      step.recipe,
+      step.tube,
+      drawn_from(i, 1, family, recipes_shown),
+      plan.kit.vessels,
+    )
+  }
+
+  // A ticked tube that needs more than it holds is flagged, as is each child that it can't serve,
+  // and both say how short it is.
+  claim every i in 1..result.size {
+    lack = lack_of(i, family, recipes_shown)
+    result[i].flags.has(:runs_short) == (family.tubes[i].made is not none and lack > 0)
+      and if result[i].flags.has(:runs_short) { result[i].shortfall == lack }
+  }
+
+  claim every i in 1..result.size {
+    result[i].flags.has(:parent_runs_out) == goes_without(i, family, recipes_shown)
+      and if result[i].flags.has(:parent_runs_out) {
+        result[i].shortfall == lack_of(family.parents[i], family, recipes_shown)
+      }
   }
 
   // There's a warning if the stock would run out.
@@ -106,10 +153,20 @@ pub fn steps_for(plan: Plan) -> List<Step> {
   }
 
   recipes = volumes.work_back(plan.family, plan.kit.vessels)
+  unserved = shortages.unserved(plan.family, recipes)
   var steps: List<Step> = [stock_step(plan, recipes[stock])]
   for i in 1..recipes.size {
     source = plan.family.parents[i]
-    steps.push(next_step(plan.family.tubes[i], recipes[i], source, steps[source], plan.kit))
+    steps.push(
+      next_step(
+        plan.family.tubes[i],
+        recipes[i],
+        source,
+        steps[source],
+        plan.kit,
+        is_unserved: unserved[i],
+      )
+    )
   }
 
   steps
@@ -126,30 +183,58 @@ fn stock_step(plan: Plan, recipe: Recipe) -> Step {
   }
 }
 
-fn next_step(tube: Tube, recipe: Recipe, source: Size, parent: Step, kit: Kit) -> Step {
-  claim result.tube == tube and result.recipe == recipe and result.source == source
+fn next_step(
+  tube: Tube,
+  recipe: Recipe,
+  source: Size,
+  parent: Step,
+  kit: Kit,
+  is_unserved: Bool = false,
+) -> Step {
+  claim identical(result.tube, tube) and result.recipe == recipe and result.source == source
   claim is_flagged_rightly(result, kit) and has_right_tools(result, kit)
   claim owns_up_to_error(result, parent, kit)
 
   transfer = kit.measure(recipe.mix.transfer)
   diluent = kit.measure(recipe.mix.diluent)
   share = F64(tube.concentration) / F64(parent.tube.concentration)
-  reached = parent.accuracy?.after(recipe.mix, transfer, diluent, share)
+  (reached, has_vessel) = match tube.made {
+    some(record) => (record.accuracy, kit.vessels.any(it => it.capacity >= recipe.mix.total()))
+    none =>
+      (parent.accuracy?.after(recipe.mix, transfer, diluent, share), recipe.vessel is not none)
+  }
 
   var flags = List<Flag>()
   if transfer is :in_fills(_, _) | :unmeasurable { flags.push(:transfer_out_of_range) }
   if diluent is :in_fills(_, _) | :unmeasurable { flags.push(:diluent_out_of_range) }
-  if recipe.vessel is none { flags.push(:no_vessel) }
+  if not has_vessel { flags.push(:no_vessel) }
   if reached is some(it) and it.likely() * 100.0 > F64(kit.error_limit) { flags.push(:imprecise) }
 
-  Step { tube, source, recipe, transfer, diluent, accuracy: reached, flags }
+  var shortfall = 0
+  if tube.made is not none and recipe.spare(tube) < 0 {
+    flags.push(:runs_short)
+    shortfall = -recipe.spare(tube)
+  } else if is_unserved {
+    flags.push(:parent_runs_out)
+    shortfall = -parent.spare()
+  }
+
+  Step { tube, source, recipe, transfer, diluent, accuracy: reached, flags, shortfall }
 }
+
+pub fn Step.spare(self) -> Int { @recipe.spare(@tube) }
 
 // What it would be like to make `volume` of a weaker solution from this one. It's a quick guess,
 // which leaves out the vessel, and that this tube would have to be larger.
 pub fn Step.trial(self, concentration: Concentration, volume: Int, kit: Kit) -> Step {
   mix = volumes.mix_for(volume, concentration, @tube.concentration)
-  next_step(Tube { ..@tube, concentration }, Recipe { ..@recipe, mix }, @source, self, kit)
+  next_step(
+    Tube { ..@tube, concentration, made: none },
+    Recipe { ..@recipe, mix },
+    @source,
+    self,
+    kit,
+  )
 }
 
 // Any other flag counts for more than being imprecise.

@@ -1,4 +1,4 @@
-import ./helpers { Sprout, draw_plan, grow, plan_from, volume }
+import ./helpers { Sprout, draw_plan, grow, ann_and_bo, plan_from, volume, with_ticks }
 import ./requests
 import ./wording
 
@@ -133,4 +133,29 @@ test "an error is a number, whatever the equipment" (sprouts: List<Sprout>, kit:
     known = step.accuracy else continue
     expect 0.0 <= known.likely() <= known.worst() and known.worst().is_finite()
   }
+}
+
+test "a ticked tube keeps its vessel, volumes and error, and passes that error on" {
+  var plan = with_ticks(ann_and_bo(), [1])
+  before = steps_for(plan)
+  plan.kit.vessels.remove(0)
+  plan.kit.pipettes.retain(it => it.name != "P200")
+  after = steps_for(plan)
+  expect after[1].recipe.vessel == before[1].recipe.vessel
+    and after[1].recipe.remainder == volume("20")
+  expect after[1].recipe.mix == before[1].recipe.mix and after[1].accuracy == before[1].accuracy
+  expect wording.tool_text(after[1].transfer) == "P1000" and after[1].flags == []
+
+  // Bo is now 21 ± 0.4 µL into 189 ± 8, which is 4.18%, on top of Ann's 1.50%.
+  expect wording.likely_text(after[2]) == "±4.4%"
+}
+
+test "a ticked tube's flags go by the listed equipment" {
+  var plan = with_ticks(ann_and_bo(), [1, 2])
+  plan.kit = Kit { pipettes: [], vessels: [plan.kit.vessels[0]], error_limit: 2 }
+  plan.kit.vessels[0].capacity = volume("1099")
+  expect flags_of(plan)[1..] == [
+    [:transfer_out_of_range, :diluent_out_of_range, :no_vessel],
+    [:transfer_out_of_range, :diluent_out_of_range, :imprecise],
+  ]
 }
