@@ -1,5 +1,5 @@
 // The ways to change which tubes are made. Each returns a new Family, or fails with a Refusal.
-import ./family { Family, Refusal, stock }
+import ./family { Family, Refusal, Tube, stock }
 import ./made { Made }
 import ./plan { Plan }
 
@@ -16,3 +16,42 @@ pub fn tick(plan: Plan, at: Size) -> Family {
   tubes[at].made = Made(plan, at)
   Family.of(tubes)
 }
+
+// The tube was never made. So its transfer goes back, and nothing can have been taken from it.
+pub fn untick(family: Family, at: Size) -> Family {
+  if family.tubes[at].made is none { return family }
+
+  for child in family.children_of(at) {
+    if family.tubes[child].made is some(record) and not record.is_from_old_parent {
+      fail Refusal.already_made(family.tubes[child])
+    }
+  }
+
+  var tubes = family.tubes
+  tubes[at] = unmade(tubes[at])
+  Family.of(tubes)
+}
+
+// Throws the tube away, so that it's planned afresh. Its transfer stays taken.
+pub fn make_again(family: Family, at: Size) -> Family {
+  if family.tubes[at].made is none { return family }
+
+  var tubes = family.tubes
+  tubes[family.parents[at]].lost += tubes[at].taken_from_parent()
+  tubes[at] = unmade(tubes[at])
+  for child in family.children_of(at) {
+    if edit tubes[child].made is some(record) { record.is_from_old_parent = true }
+  }
+
+  Family.of(tubes)
+}
+
+// The same plan, with nothing made or taken.
+pub fn cleared(plan: Plan) -> Plan {
+  family = Family.of(plan.family.tubes.map(unmade)) catch _ { panic("the outline is the same") }
+  Plan { ..plan, family }
+}
+
+pub fn is_clear(family: Family) -> Bool { family.tubes.all(it => it.made is none and it.lost == 0) }
+
+fn unmade(tube: Tube) -> Tube { Tube { ..tube, made: none, lost: 0 } }

@@ -1,7 +1,8 @@
 import json
 import ./edits
 import ./family { Tube }
-import ./helpers { ann_and_bo, molar, plan_from, sketch, volume, with_ticks }
+import ./helpers { ann_and_bo, molar, plan_from, sketch, volume, with_need, with_ticks }
+import ./worksheet
 
 fn branches() -> Plan {
   plan_from(["S, 1 mM", "  A, 100 uM, 500", "    B, 10 uM, 180", "  C, 100 uM, 500"])
@@ -63,5 +64,47 @@ test "a saved plan has its made tubes, and isn't read if one has been tampered w
   expect json.try_decode<Plan>(text) == plan
   for (was, now) in [(`"parent":2`, `"parent":1`), (`"transfer":18000000`, `"transfer":18500000`)] {
     expect json.try_decode<Plan>(text.replace(was, now)) is none
+  }
+}
+
+fn remade(plan: Plan, at: Size) -> Plan { Plan { ..plan, family: make_again(plan.family, at) } }
+
+fn unticked(plan: Plan, at: Size) -> Plan { Plan { ..plan, family: untick(plan.family, at) } }
+
+fn without(plan: Plan, at: Size) -> Plan { Plan { ..plan, family: edits.remove(plan.family, at) } }
+
+test "unticking gives the transfer back, but not while a tube that drew from it is ticked" {
+  plan = with_ticks(ann_and_bo(), [1, 2])
+  expect untick(plan.family, 1) fails :already_made(Tube { name: "Bo", .. })
+  expect unticked(unticked(plan, 2), 1) == ann_and_bo()
+  expect unticked(remade(plan, 2), 1) == ann_and_bo()
+}
+
+test "what a discarded tube gave to others never counts for or against the new one" {
+  twice = with_ticks(remade(with_ticks(with_need(ann_and_bo(), 1, "1062"), [1, 2]), 1), [1])
+  expect worksheet.steps_for(twice)[1].spare() == volume("18")
+  expect worksheet.steps_for(without(twice, 2))[1].spare() == volume("18")
+  expect worksheet.steps_for(remade(twice, 2))[1].spare() == 0
+  expect worksheet.steps_for(unticked(twice, 2))[1].spare() == 0
+  expect unticked(twice, 1).family.tubes[2].made is not none
+}
+
+test "a ticked tube fixes the concentrations above it, even through one that's being made again" {
+  family = remade(with_ticks(branches(), [1, 2]), 1).family
+  for at in [stock, 1] {
+    expect changed(family, at, it => it.concentration *= 2) fails :already_made(Tube {
+      name: "B",
+      ..,
+    })
+  }
+
+  expect sketch(edits.move(family, 1, 3)) == "S .C ..A ...B"
+}
+
+test "there's something to forget while a tube is made or a transfer is taken" {
+  ticked = with_ticks(ann_and_bo(), [1])
+  expect is_clear(ann_and_bo().family)
+  for plan in [ticked, remade(ticked, 1)] {
+    expect not is_clear(plan.family) and cleared(plan) == ann_and_bo()
   }
 }
