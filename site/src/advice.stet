@@ -6,6 +6,10 @@ import ./units { Volume, volume_text }
 import ./worksheet { Flag }
 
 pub fn advice_for(plan: Plan, at: Size, flag: Flag) -> Text {
+  if plan.family.tubes[at].made is not none {
+    return "It's already made. Press Make again to change it."
+  }
+
   on_hand = plan.stock_on_hand else return usual_advice(flag)
   needed = stock_for_remedy(plan, at) else return usual_advice(flag)
   "More stock would help. A suggestion needs {volume_text(needed)}, and you have {volume_text(on_hand)}."
@@ -35,8 +39,9 @@ fn remedies_with(on_hand: Volume?, plan: Plan, at: Size) -> List<Remedy> {
 }
 
 table usual_advice(flag: Flag) -> Str {
-  :stock_short => "Ask for less in some of the tubes, or get more stock."
-  :no_vessel   => "Split it between several tubes, or add a larger vessel under Equipment."
-  :imprecise   => "Try making more of the tubes above it, or change the limit under Equipment."
-  else         => "No simple change cures this. Try another volume, or add a pipette under Equipment."
+  :stock_short     => "Ask for less in some of the tubes, or get more stock."
+  :no_vessel       => "Split it between several tubes, or add a larger vessel under Equipment."
+  :imprecise       => "Try making more of the tubes above it, or change the limit under Equipment."
+  :parent_runs_out => "Ask for less, or press Make again on the tube that it's made from."
+  else             => "No simple change cures this. Try another volume, or add a pipette under Equipment."
 }

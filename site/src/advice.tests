@@ -1,4 +1,6 @@
-import ./helpers { draw_tight_plan, plan_from, stock_needed, volume }
+import ./helpers {
+  ann_and_bo, draw_tight_plan, plan_from, stock_needed, volume, with_ticks, with_tube,
+}
 
 fn offered(plan: Plan, on_hand: Volume?, at: Size) -> List<Remedy> {
   stocked = Plan { ..plan, stock_on_hand: on_hand }
@@ -42,4 +44,15 @@ test "the advice names no more stock than can be entered" {
     expect advice_for(Plan { ..plan, stock_on_hand: volume("1 L") }, 1, :diluent_out_of_range)
       == said
   }
+}
+
+test "a ticked tube is told to be made again, and its child may be told of more stock" {
+  plan = Plan {
+    ..with_tube(with_ticks(ann_and_bo(), [1, 2]), 1, "Cy, 10 uM, 980"),
+    stock_on_hand: volume("130"),
+  }
+
+  expect advice_for(plan, 1, :runs_short) == "It's already made. Press Make again to change it."
+  expect advice_for(plan, 3, :parent_runs_out)
+    == "More stock would help. A suggestion needs 140 µL, and you have 130 µL."
 }

@@ -1,5 +1,5 @@
 // What a suggestion may never do to a plan.
-import ./family { Tube, stock }
+import ./family { stock }
 import ./units { Volume }
 import ./worksheet { Step }
 
@@ -22,10 +22,25 @@ spec fn is_no_worse(now: Step, was: Step) -> Bool {
     and now.tube.own_use == was.tube.own_use
     and now.tube.remainder == was.tube.remainder
     and now.tube.at_least >= was.tube.at_least
+    and spares_what_is_made(now, was)
     and (now.accuracy is not none or was.accuracy is none)
     and every flag in now.flags {
       was.flags.has(flag) or (flag == :imprecise and was.accuracy is none)
     }
+}
+
+// A ticked tube is neither changed nor made again. Its need is no more than it holds, or else no more
+// than it was.
+spec fn spares_what_is_made(now: Step, was: Step) -> Bool {
+  record = was.tube.made else return now.tube.made is none
+  (now.tube.made is some(kept) and kept.label == record.label)
+    and now.recipe.mix == was.recipe.mix
+    and now.recipe.vessel == was.recipe.vessel
+    and need_of(now) <= max(was.recipe.mix.transfer + was.recipe.mix.diluent, need_of(was))
+}
+
+spec fn need_of(step: Step) -> Int {
+  step.tube.own_use + step.recipe.remainder + step.recipe.for_children
 }
 
 spec fn is_sound_intermediate(step: Step) -> Bool {
@@ -91,12 +106,23 @@ fn is_worse(step: Step, was: Step) -> Bool {
 
   (tube, earlier) = (step.tube, was.tube)
   if tube.at_least < earlier.at_least { return true }
-  if (Tube { ..tube, depth: earlier.depth, at_least: earlier.at_least }) != earlier { return true }
+  if (tube.id, tube.name[..], tube.concentration, tube.own_use, tube.remainder)
+    != (earlier.id, earlier.name[..], earlier.concentration, earlier.own_use, earlier.remainder) { return true }
+  if disturbs_what_is_made(step, was) { return true }
   if was.accuracy is none {
     return step.flags.any(it => it != :imprecise and not was.flags.has(it))
   }
 
   step.accuracy is none or step.flags.any(flag => not was.flags.has(flag))
+}
+
+// A tube that already runs short can't get a new flag, so its spare is compared too.
+fn disturbs_what_is_made(step: Step, was: Step) -> Bool {
+  record = was.tube.made else return step.tube.made is not none
+  step.tube.made?.label != record.label
+    or step.recipe.mix != was.recipe.mix
+    or step.recipe.vessel != was.recipe.vessel
+    or step.spare() < min(was.spare(), 0)
 }
 
 fn is_fit_to_add(step: Step) -> Bool {

@@ -169,3 +169,22 @@ pub fn draw_tight_plan(seed: u32, count: Size) -> Plan {
   percent = [0, 50, 100, 102][seed % 4]
   Plan { ..plan, stock_on_hand: stock_needed(plan, plan.family) * percent / 100 }
 }
+
+// Some of its tubes have been made, a few of them twice, and then more was asked of others.
+pub fn draw_started_plan(seed: u32, count: Size) -> Plan {
+  var rng = random.new(seed), plan = draw_plan(seed, count)
+  for at in 1..=count {
+    if rng.below(4) > 0 { plan.family = rack.tick(plan, at) catch _ { continue } }
+  }
+
+  for at in 1..=count {
+    tube = Tube { ..plan.family.tubes[at], own_use: draw_volume(edit rng) }
+    plan.family = match rng.below(4) {
+      0 => rack.make_again(plan.family, at)
+      1 => edits.update(plan.family, at, tube)
+      else => continue
+    } catch _ { panic("neither is refused") }
+  }
+
+  plan
+}

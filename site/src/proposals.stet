@@ -47,20 +47,32 @@ fn intermediate(family: Family, link: Link) -> Tube {
 // Trying a change on a large plan is slow, so only those that look best in a trial are proposed.
 const shortlist_size = 6
 
-data Guess { change: Change, outcome: Step }
+// A guess that seems to overdraw a ticked tube comes last, so that it can't crowd out a cure.
+data Guess { change: Change, outcome: Step, overdraws: Bool }
 
 fn shortlist(guesses: [Guess]) -> List<Change> {
-  ranked = guesses.sorted_by(guess => guess.outcome.rank())
+  ranked = guesses.sorted_by(guess => (guess.overdraws, guess.outcome.rank()))
   ranked[..min(ranked.size, shortlist_size)].map(guess => guess.change)
 }
 
 pub fn new_parents(plan: Plan, steps: [Step], at: Size) -> List<Change> {
   step = steps[at]
   others = sound_parents(plan, steps, at).filter(parent => parent != step.source)
-  shortlist(others.map(parent => Guess {
-    change: :new_parent(parent),
-    outcome: steps[parent].trial(step.tube.concentration, step.recipe.make, plan.kit),
+  shortlist(others.map(parent => {
+    outcome = steps[parent].trial(step.tube.concentration, step.recipe.make, plan.kit)
+    overdraws = outcome.recipe.mix.transfer > room_in(parent, steps, at)
+    Guess { change: :new_parent(parent), outcome, overdraws }
   }))
+}
+
+// What `source` can give toward the tube at `at`. An unticked tube grows to give whatever is asked.
+// A tube keeps its turn with its own parent, and is served last by any other.
+fn room_in(source: Size, steps: [Step], at: Size) -> Int {
+  if steps[source].tube.made is none { return Int.max_value() }
+  if source != steps[at].source { return steps[source].spare() }
+
+  waiting = steps[at..].filter(it => it.source == source and it.tube.made is none)
+  steps[source].spare() + waiting.sum(it => it.recipe.mix.transfer)
 }
 
 // The tubes that it could be made from, and that can themselves be measured.
@@ -97,9 +109,11 @@ pub const longest_chain = 8
 pub fn chains(plan: Plan, steps: [Step], at: Size, length: Int) -> List<Change> {
   var guesses = List<Guess>()
   for source in chain_sources(plan, steps, at) {
-    for links in chains_from(steps[source].tube.concentration, length, plan.kit) {
+    (strength, room) = (steps[source].tube.concentration, room_in(source, steps, at))
+    for links in chains_from(strength, length, plan.kit) {
       outcome = try_chain(steps[source], links, steps[at], plan.kit) else continue
-      guesses.push(Guess { change: :intermediates(source, links), outcome })
+      overdraws = volumes.mix_for(links[0].volume, links[0].concentration, strength).transfer > room
+      guesses.push(Guess { change: :intermediates(source, links), outcome, overdraws })
     }
   }
 

@@ -22,12 +22,18 @@ spec fn is_sound(remedy: Remedy, plan: Plan, steps: [Step], at: Size) -> Bool {
 // The best remedy of each kind. Those that cure the most come first, and then the least work.
 pub fn remedies_for(plan: Plan, steps: [Step], at: Size) -> List<Remedy> {
   claim every remedy in result { is_sound(remedy, plan, steps, at) }
+  claim if at < steps.size and steps[at].tube.made is not none { result.is_empty() }
 
-  if at == stock or steps[at].flags.is_empty() { return [] }
+  if not may_be_helped(steps, at) { return [] }
 
   [better_parent(plan, steps, at), larger_volume(plan, steps, at), extra_tubes(plan, steps, at)]
     .filter_map(found => found)
     .sorted_by(remedy => remedy.outcome.severity())
+}
+
+// The stock and a ticked tube are already made.
+fn may_be_helped(steps: [Step], at: Size) -> Bool {
+  at != stock and steps[at].tube.made is none and not steps[at].flags.is_empty()
 }
 
 pub fn better_parent(plan: Plan, steps: [Step], at: Size) -> Remedy? {
@@ -106,7 +112,7 @@ pub fn fix_all(plan: Plan) -> Family {
 fn first_remedy(plan: Plan, steps: [Step], at: Size) -> Remedy? {
   claim if result is some(remedy) { is_sound(remedy, plan, steps, at) }
 
-  if at == stock or steps[at].flags.is_empty() { return none }
+  if not may_be_helped(steps, at) { return none }
   if better_parent(plan, steps, at) is some(it) and it.outcome.flags.is_empty() { return it }
   remedies_for(plan, steps, at).first()
 }

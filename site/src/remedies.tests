@@ -1,6 +1,10 @@
+import codec
+import sha256
+import ./wording
 import ./example
 import ./helpers {
-  Sprout, draw_plan, draw_tight_plan, grow, molar, plan_from, sketch, stock_needed, volume,
+  Sprout, ann_and_bo, with_need, with_ticks, with_tube, draw_plan, draw_started_plan,
+  draw_tight_plan, grow, molar, plan_from, sketch, stock_needed, volume,
 }
 import ./kit { Kit, Pipette }
 import ./proposals { Link }
@@ -79,6 +83,8 @@ fn expect_no_harm(plan: Plan, family: Family) {
     expect (now.tube.name, now.tube.concentration, now.tube.own_use, now.tube.remainder)
       == (was.tube.name, was.tube.concentration, was.tube.own_use, was.tube.remainder)
     expect now.tube.at_least >= was.tube.at_least
+    expect now.tube.made == was.tube.made and now.tube.lost == was.tube.lost
+    expect was.tube.made is none or now.spare() >= min(was.spare(), 0)
     expect now.flags.all(flag => flag == :imprecise or was.flags.has(flag))
     if was.accuracy is not none {
       expect now.accuracy is not none and now.flags.all(flag => was.flags.has(flag))
@@ -159,4 +165,71 @@ test "any equipment gets suggestions or none, without a panic or any harm" (
 ) {
   plan = Plan { ..grow([sprout]), kit }
   expect_no_harm(plan, fix_all(plan))
+}
+
+test "once mixing has started, no suggestion changes a made tube or leaves it shorter" (seed: u32) {
+  set_time_limit(120s)
+  plan = draw_started_plan(seed, 10)
+  expect_no_harm(plan, fix_all(plan))
+  steps = worksheet.steps_for(plan)
+  for at, step in steps {
+    for remedy in remedies_for(plan, steps, at) {
+      expect step.tube.made is none
+      expect_no_harm(plan, remedy.family)
+    }
+  }
+}
+
+test "a ticked tube's spare may be used to the last drop, and a short one isn't made shorter" {
+  // Cy would take 10 µL of Ann. Without Bo, nothing but Ann's own flag says that it's short.
+  plan = with_ticks(plan_from(["Dye, 1 mM", "  Ann, 100 uM, 1 mL", "  Cy, 1 uM, 980"]), [1])
+  expect changes_for(with_need(plan, 1, "1070"), 2).has(:new_parent(1))
+  for need in ["1070.001", "1200"] {
+    expect not changes_for(with_need(plan, 1, need), 2).has(:new_parent(1))
+  }
+}
+
+test "a tube isn't made larger at the cost of a parent that's already short" {
+  // Bo's 2 µL is imprecise, and fits. Ten times as much would fit too, but Cy would lack more.
+  made = with_ticks(plan_from(["Dye, 1 mM", "  Ann, 100 uM, 1 mL", "    Bo, 1 uM, 180"]), [1])
+  expect changes_for(made, 2).any(it => it is :make_more(_))
+  expect changes_for(with_tube(made, 1, "Cy, 10 uM, 980"), 2) is [:intermediates(0, _)]
+}
+
+test "ticked tubes with nothing to spare don't crowd out a parent that has enough" {
+  full = List.filled(7, "  Full, 50 uM, 980")
+  plan = with_ticks(plan_from(["Dye, 1 mM"] + full), [1, 2, 3, 4, 5, 6, 7])
+  expect changes_for(with_tube(plan, 7, "Cy, 10 uM, 980"), 8).first() == :new_parent(stock)
+}
+
+test "a tube whose parent runs out can be cured by an intermediate from the stock" {
+  plan = with_tube(with_ticks(ann_and_bo(), [1, 2]), 1, "Cy, 100 nM, 3950")
+  short = with_need(plan, 1, "1062")
+  expect changes_for(short, 3) is [:intermediates(0, _)] and changes_for(short, 1) == []
+  expect flagged_after_fixing(short) == []
+}
+
+// All that's worked out for a plan, and for each suggestion and Fix all.
+fn report_on(plan: Plan) -> Text {
+  steps = worksheet.steps_for(plan)
+  var families: List<Family> = [plan.family, fix_all(plan)]
+  for at in 0..steps.size {
+    families += remedies_for(plan, steps, at).map(it => it.family)
+  }
+
+  families
+    .flat_map(family => worksheet.steps_for(Plan { ..plan, family }))
+    .map(step => {
+      (recipe, flags) = (step.recipe, step.flags.map(it => it.name).join(","))
+      "{step.tube.id} {step.source} {recipe.make} {recipe.mix.transfer} {recipe.mix.diluent} {recipe.vessel?.name else ""} {wording.likely_text(step)} {flags}"
+    })
+    .join("\n")
+}
+
+// The digest was taken from the page as it was before a ticked tube counted as made.
+test "with nothing ticked or taken, every volume, flag and suggestion is as it was" {
+  set_time_limit(120s)
+  reports = List.filled_by(100, seed => report_on(draw_plan(u32(seed), 12)))
+  expect codec.hex(sha256.sha256(reports.join("\n")))
+    == "68d8663b421fde98bcb3086b5cde7e395665712999f7e0ff2dc18e47afffc175"
 }
