@@ -8,6 +8,7 @@ import ./download
 import ./dye { Swatch }
 import ./family { max_tubes, stock }
 import ./progress
+import ./rack
 import ./rounding
 import ./store
 import ./units { volume_text }
@@ -60,7 +61,7 @@ pub view Bench() {
     >
       view cell(line, field) { <Cell line={line} field={field}/> }
     </data_table.Table>
-    if progress.made_count > 0 {
+    if not rack.is_clear(store.plan.family) {
       <div class="row tally">
         <progress aria-label="Tubes made" value={progress.made_count} max={@lines.size}></progress>
         <span role="status">"{progress.made_count} of {@lines.size} made"</span>

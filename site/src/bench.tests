@@ -112,7 +112,7 @@ test "ticks outlast a reload, until they're cleared" {
   expect not tab.is_checked("Made tube 1")
 }
 
-test "a tube that was made is unticked if the plan now needs more of it" {
+test "a tube that was made stays ticked if the plan now needs more of it" {
   tab = open_sample()
   tab.click("Bench list")
   tab.click("Made tube 1")
@@ -121,9 +121,10 @@ test "a tube that was made is unticked if the plan now needs more of it" {
   tab.click(tube_row("Bo"))
   enter(tab, "Volume needed", "4 mL")
   tab.click("Bench list")
-  expect not tab.is_checked("Made tube 1") and tab.is_checked("Made tube 3")
+  expect tab.is_checked("Made tube 1") and tab.is_checked("Made tube 3")
+  expect tab.texts(css(".warnings"))[..2] == ["Ann is 390 µL short.", "Ann is 390 µL short."]
   tab.click("Undo")
-  expect tab.is_checked("Made tube 1")
+  expect tab.is_checked("Made tube 1") and tab.count(css(".warnings")) == 1
 }
 
 test "the last column fits on a sheet of paper, however long a name is" {

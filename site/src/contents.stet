@@ -15,15 +15,17 @@ table Purpose | label: Str {
   remainder   | "Unusable"
 }
 
-// `top` and `height` are shares of the whole volume.
+// `top` and `height` are shares of the whole volume. For a tube that runs short, that's its need.
 data Band { key purpose: Purpose, volume: Int, top: F64, height: F64 }
 
 fn bands_of(step: Step) -> List<Band> {
   recipe = step.recipe
+  spare = max(step.spare(), 0)
+  whole = F64(spare + step.tube.own_use + recipe.for_children + recipe.remainder)
   var bands = List<Band>(), above = 0
   for purpose in Purpose.all {
     volume = match purpose {
-      :spare => recipe.make - step.tube.own_use - recipe.for_children - recipe.remainder
+      :spare => spare
       :own_use => step.tube.own_use
       :children => recipe.for_children
       :remainder => recipe.remainder
@@ -31,7 +33,6 @@ fn bands_of(step: Step) -> List<Band> {
 
     if volume == 0 { continue }
 
-    whole = F64(recipe.make)
     bands.push(Band { purpose, volume, top: F64(above) / whole, height: F64(volume) / whole })
     above += volume
   }

@@ -10,6 +10,7 @@ import ./example
 import ./family { Family, Tube, stock }
 import ./form_dialog { FormDialog }
 import ./plan { Plan }
+import ./rack
 import ./store
 import ./units
 
@@ -22,7 +23,7 @@ fn switch_to(plan: Plan) {
 
 fn save_file() {
   name = store.plan.family.tubes[stock].name
-  Files.download(File([json.encode(store.plan)], "{name} dilutions.json"))
+  Files.download(File([json.encode(rack.cleared(store.plan))], "{name} dilutions.json"))
 }
 
 action open_file(file: File) {

@@ -1,6 +1,6 @@
 import test_tabs { BrowserTab, role }
-import ./helpers { plan_from }
-import ./page_helpers { choose_text, column, enter, open_lines, open_sample, open_text, outline_of }
+import ./helpers { ann_and_bo, plan_from, with_ticks }
+import ./page_helpers { choose_text, column, enter, open_plan, open_sample, open_text, outline_of }
 
 with test_tabs
 
@@ -69,6 +69,18 @@ test "a plan that's opened starts with no ticks, even if it was made before" {
   expect tab.is_visible("Opened the plan.") and not tab.is_checked("Made tube 1")
 }
 
+test "a saved copy has nothing that's been made or taken, and nor does a file once it's opened" {
+  var started = with_ticks(ann_and_bo(), [1, 2])
+  started.family = rack.make_again(started.family, 1)
+  tab = open_plan(started)
+  tab.click("Save a copy")
+  expect tab.downloads()[0].text() == json.encode(ann_and_bo())
+  tab.click("Bench list")
+  expect tab.is_visible("Clear ticks")
+  open_text(tab, json.encode(started))
+  expect tab.is_visible("Opened the plan.") and not tab.is_visible("Clear ticks")
+}
+
 test "a file in which two tubes share an id isn't opened" {
   tab = open_sample()
   text = json.encode(plan_from(["Dye, 1 mM", "  Di, 100 uM", "  Ed, 100 uM"]))
@@ -85,11 +97,11 @@ fn eosin() -> Text {
   json.encode(plan_from(["Eosin, 1 mM", "  Ann, 100 uM, 960"]))
 }
 
-// It's left on the bench list.
+// It's left on the bench list, with nothing to undo.
 fn open_with_ann_ticked() -> BrowserTab {
-  tab = open_lines(["Fluorescein, 1 mM", "  Ann, 100 uM, 960", "    Bo, 10 uM, 160"])
+  plan = plan_from(["Fluorescein, 1 mM", "  Ann, 100 uM, 960", "    Bo, 10 uM, 160"])
+  tab = open_plan(with_ticks(plan, [1]))
   tab.click("Bench list")
-  tab.click("Made tube 1")
   tab
 }
 

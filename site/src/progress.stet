@@ -1,37 +1,30 @@
-// Which steps have been ticked off at the bench.
+// Ticks off steps at the bench.
 import json { Json }
 import storage
-import ./family { stock }
+import ./attempts { attempt }
+import ./rack
 import ./store
-import ./ticks
-import ./worksheet { Step }
 
+// An earlier version of the page kept its ticks apart from the plan.
 data Ticks { made: List<Text> = [] }
 Ticks is Json
 
 live saved = storage.slot("made", Ticks {})
 
-pub live all_ticks = @saved.value.made.map(
-  tick => ticks.up_to_date(tick, store.plan.family.tubes[stock].concentration)
-)
+pub live old_ticks = @saved.value.made
 
-fn tick_for(step: Step) -> Text { ticks.tick_in(store.steps, step) }
-
-pub fn is_made(at: Size) -> Bool {
-  store.steps.get(at) is some(step) and @all_ticks.has(tick_for(step))
+pub fn drop_old_ticks() {
+  if not @old_ticks.is_empty() { @saved.set(Ticks {}) }
 }
 
-pub live made_count = store.steps.count(step => @all_ticks.has(tick_for(step)))
+pub live made_count = store.plan.family.tubes.count(tube => tube.made is not none)
+
+pub fn is_made(at: Size) -> Bool { store.plan.family.tubes.get(at)?.made is not none }
 
 pub fn set_made(at: Size, made: Bool) {
-  step = store.steps.get(at) else return
-  tick = tick_for(step)
-  @saved.change(it => {
-    ticks.forget(edit it.made, step.tube.id)
-    if made { it.made.push(copy tick) }
-  })
-}
-
-pub fn set_all(made: List<Text>) {
-  if made != @saved.value.made { @saved.set(Ticks { made }) }
+  attempt(
+    () => store.commit_family(
+      if made { rack.tick(store.plan, at) } else { rack.untick(store.plan.family, at) }
+    )
+  )
 }

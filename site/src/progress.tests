@@ -20,52 +20,109 @@ fn ticked(tab: BrowserTab) -> List<Text> {
   tab.texts(css(".made strong"))
 }
 
-test "a tick goes with a change of concentration that's too small to change the volumes" {
+const all_three: List<Text> = ["Ann, 100 µM", "Bo, 100 µM", "Cy, 10 µM"]
+
+test "a change of concentration is refused, even if it's too small to change the volumes" {
   set_time_limit(120s)
   tab = open_ticked()
-  transfers = column(tab, "transfer")
   tab.click(tube_row("Cy"))
   enter(tab, "Concentration", "10.001 uM")
-  expect column(tab, "transfer") == transfers
-  expect ticked(tab) == ["Ann, 100 µM", "Bo, 100 µM"] and tab.is_visible("2 of 3 made")
+  expect tab.is_visible("Cy is already made.") and tab.value("Concentration") == "10 µM"
+  expect ticked(tab) == all_three and tab.is_visible("3 of 3 made")
 }
 
-test "a tick goes with a change to a parent that's just as strong" {
+test "a change of parent is refused, even to one that's just as strong" {
   set_time_limit(120s)
   tab = open_ticked()
   tab.drag(tube_row("Cy"), tube_row("Ann"))
-  expect column(tab, "label") == ["Dye", "Ann", "Cy", "Bo"]
-    and column(tab, "transfer")[2] == "18 µL"
-  expect ticked(tab) == ["Ann, 100 µM", "Bo, 100 µM"]
+  expect tab.is_visible("Cy is already made.")
+  expect column(tab, "label") == ["Dye", "Ann", "Bo", "Cy"] and ticked(tab) == all_three
 }
 
-test "correcting the stock's concentration unticks every tube, until it's changed back" {
+test "the stock's concentration can't be corrected until the ticks are cleared" {
   set_time_limit(120s)
   tab = open_ticked()
   enter(tab, "Concentration", "2 mM")
-  expect ticked(tab) == []
+  expect tab.is_visible("Ann is already made.") and ticked(tab) == all_three
+  tab.click("Clear ticks")
   tab.click("Plan")
-  enter(tab, "Concentration", "1 mM")
-  expect ticked(tab) == ["Ann, 100 µM", "Bo, 100 µM", "Cy, 10 µM"]
+  enter(tab, "Concentration", "2 mM")
+  expect column(tab, "strength")[0] == "2 mM"
 }
 
-test "a tick that was saved without the stock's strength counts, until that's corrected" {
-  set_time_limit(120s)
-  tab = open_ticked()
-  tab.store(:local, "made", `{"made":["4 10000000000 3 18000000 162000000"]}`)
+// Just what the earlier page saved for Ann and Bo, and their ticks.
+const old_plan = `{"scale":"molar","family":[{"id":1,"name":"Dye","concentration":1000000000000,"own_use":0,"at_least":0,"depth":0},{"id":2,"name":"Ann","concentration":100000000000,"own_use":1000000000,"at_least":0,"depth":1},{"id":3,"name":"Bo","concentration":10000000000,"own_use":160000000,"at_least":0,"depth":2}],"kit":{"pipettes":[{"name":"P20","least":2000000,"most":20000000,"tolerance":1.00},{"name":"P200","least":20000000,"most":200000000,"tolerance":0.80},{"name":"P1000","least":100000000,"most":1000000000,"tolerance":0.80},{"name":"P5000","least":500000000,"most":5000000000,"tolerance":0.80},{"name":"25 mL pipette","least":5000000000,"most":25000000000,"tolerance":1.00}],"vessels":[{"name":"1.5 mL microtube","capacity":1500000000,"remainder":20000000},{"name":"5 mL tube","capacity":5000000000,"remainder":50000000},{"name":"15 mL conical","capacity":15000000000,"remainder":200000000},{"name":"50 mL conical","capacity":50000000000,"remainder":500000000},{"name":"250 mL bottle","capacity":250000000000,"remainder":5000000000}],"error_limit":5.00},"diluent":"PBS"}`
+
+const old_ann = "2 100000000000 1 110000000 990000000 1000000000000"
+const old_bo = "3 10000000000 2 18000000 162000000 1000000000000"
+
+fn open_old(ticks: List<Text>) -> BrowserTab {
+  tab = open_tab("/")
+  tab.store(:local, "plan", old_plan)
+  tab.store(:local, "made", json.encode(Ticks { made: ticks }))
   tab.reload()
-  expect ticked(tab) == ["Cy, 10 µM"]
-  tab.click("Plan")
-  enter(tab, "Concentration", "2 mM")
+  tab
+}
+
+test "ticks that the earlier page saved count as made, until they're cleared" {
+  set_time_limit(120s)
+  tab = open_old([old_bo, old_ann])
+  tab.click(tube_row("Ann"))
+  enter(tab, "Volume needed", "1280")
+  expect tab.is_visible("Ann is 218 µL short.")
+  tab.click("Undo")
+  tab.reload()
+  expect ticked(tab) == ["Ann, 100 µM", "Bo, 10 µM"]
+  tab.click("Clear ticks")
+  tab.reload()
   expect ticked(tab) == []
 }
 
-test "a tick stays when its parent only needs topping up" {
+test "the earlier page's ticks can be cleared before anything else is done, and that undone" {
+  set_time_limit(120s)
+  tab = open_old([old_ann])
+  expect ticked(tab) == ["Ann, 100 µM"]
+  tab.click("Clear ticks")
+  expect ticked(tab) == []
+  tab.click("Undo")
+  expect ticked(tab) == ["Ann, 100 µM"]
+}
+
+test "a tick that was saved without the stock's strength counts, though its parent has none" {
+  set_time_limit(120s)
+  tab = open_old(["3 10000000000 2 18000000 162000000"])
+  enter(tab, "Concentration", "2 mM")
+  expect tab.is_visible("Bo is already made.") and ticked(tab) == ["Bo, 10 µM"]
+  tab.click("Made tube 1")
+  tab.click("Plan")
+  tab.click(tube_row("Ann"))
+  expect tab.texts(css(".contents dl div"))[0] == "Spare 80 µL"
+}
+
+test "a tick that the earlier page had dropped doesn't come back" {
+  set_time_limit(120s)
+  tab = open_old(["2 100000000000 1 130000000 1170000000 1000000000000"])
+  tab.click(tube_row("Ann"))
+  enter(tab, "Volume needed", "1260")
+  expect column(tab, "transfer")[1] == "130 µL" and ticked(tab) == []
+}
+
+test "the earlier page's ticks aren't lost if there's no room to save them in the plan" {
+  set_time_limit(120s)
+  tab = open_old([old_ann])
+  tab.set_storage_full(true)
+  enter(tab, "Name", "Eosin")
+  tab.set_storage_full(false)
+  tab.reload()
+  expect ticked(tab) == ["Ann, 100 µM"]
+}
+
+test "a tube that's asked for more stays ticked, as does its child" {
   set_time_limit(120s)
   tab = open_ticked()
   tab.click(tube_row("Bo"))
   enter(tab, "Volume needed", "4 mL")
-  expect ticked(tab) == ["Ann, 100 µM", "Cy, 10 µM"]
+  expect tab.texts(css(".problem")) == ["Bo is 2.938 mL short."] and ticked(tab) == all_three
 }
 
 test "a tick stays with its tube through a new name and a new place in the list" {
@@ -107,10 +164,11 @@ test "two tabs tick off one list, and neither loses the other's ticks" {
   other = open_tab("/")
   for it in [tab, other] { it.click("Bench list") }
   tab.click("Made tube 1")
-  other.click("Made tube 2")
-  tab.click("Made tube 3")
+  other.click("Made tube 3")
+  tab.click("Made tube 2")
   other.click("Made tube 1")
   expect ticked(tab) == ["Ann, 100 µM"] and ticked(other) == ["Ann, 100 µM"]
+  expect tab.is_disabled("Undo")
 }
 
 test "undoing a new plan brings back the old one's ticks" {
@@ -129,9 +187,9 @@ test "what's ticked for one dye isn't ticked for another that's diluted in the s
   open_text(tab, json.encode(plan_from(["Fluorescein, 1 mM", "  Bo, 100 uM, 180"])))
   tab.click("Bench list")
   tab.click("Made tube 1")
-  tab.click("Undo")
+  for _ in 0..2 { tab.click("Undo") }
   expect tab.is_visible("Eosin, 1 mM") and ticked(tab) == []
-  tab.click("Redo")
+  for _ in 0..2 { tab.click("Redo") }
   expect ticked(tab) == ["Bo, 100 µM"]
 }
 
@@ -152,66 +210,75 @@ const moves: List<Move> = [
   :tick, :tick, :tick, :add, :remove, :open, :clear, :undo, :undo, :undo, :redo,
 ]
 
-// A real tube on the bench. Each has a number of its own, which is never used again.
-data Glass { number: Int, name: Text }
+data Glass { name: Text, is_made: Bool = false }
+
+// The tubes that are listed, and how many that were made have been removed.
+data Rack { listed: List<Glass>, removed: Int = 0 }
 
 // Every tube is mixed alike, so only the page's own records can tell one from another.
 test "a tube is ticked just if that very tube was, through any changes, Undo and Redo" {
   set_time_limit(180s)
   var rng = random.new(each(0..3))
   tab = open_lines(["Dye, 1 mM", "  Ann, 100 uM, 180"])
-  var listed: List<Glass> = [Glass { number: 0, name: "Ann" }]
-  var past = List<List<Glass>>(), future = List<List<Glass>>(), made = Set<Int>()
+  var now = Rack { listed: [Glass { name: "Ann" }] }
+  var past = List<Rack>(), future = List<Rack>()
   tab.click("Bench list")
   for turn in 1..=50 {
     move = moves[rng.below(moves.size)]
-    at = rng.below(max(listed.size, 1))
-    (before, new) = (copy listed, Glass { number: 100 * turn, name: "Tube {turn}" })
+    at = rng.below(max(now.listed.size, 1))
+    (before, new) = (copy now, Glass { name: "Tube {turn}" })
     match move {
       :tick => {
-        glass = listed.get(at) else continue
+        if now.listed.is_empty() { continue }
         tab.click("Made tube {at + 1}")
-        if made.has(glass.number) { made.swap_remove(glass.number) } else { made.add(glass.number) }
+        now.listed[at].is_made = not now.listed[at].is_made
       }
       :add => {
         tab.click("Plan")
         tab.type("New tube", new.name)
         tab.type("Need volume", "180")
         enter(tab, "At concentration", "100 uM")
-        listed.push(new)
+        now.listed.push(new)
       }
       :remove => {
-        if listed.is_empty() { continue }
+        if now.listed.is_empty() { continue }
+        gone = now.listed.remove(at)
+        if gone.is_made { now.removed += 1 }
         tab.click("Plan")
-        tab.click(tube_row(listed.remove(at).name))
+        tab.click(tube_row(gone.name))
         tab.click("Remove tube")
       }
       :open => {
         open_text(tab, json.encode(plan_from(["Dye, 1 mM", "  {new.name}, 100 uM, 180"])))
-        listed = [new]
+        now = Rack { listed: [new] }
       }
       :clear => {
-        if not listed.any(it => made.has(it.number)) { continue }
+        if not tab.is_visible("Clear ticks") { continue }
         tab.click("Clear ticks")
-        for i, edit glass in listed { glass.number = new.number + i }
+        now = Rack { listed: now.listed.map(it => Glass { name: it.name }) }
       }
       :undo => {
-        listed = past.pop() else continue
+        now = past.pop() else continue
         future.push(copy before)
         tab.click("Undo")
       }
       :redo => {
-        listed = future.pop() else continue
+        now = future.pop() else continue
         past.push(copy before)
         tab.click("Redo")
       }
     }
 
-    if move is :add | :remove | :open | :clear {
+    if move is not :undo | :redo {
       past.push(before)
       future.clear()
     }
 
-    expect ticked(tab) == listed.filter(it => made.has(it.number)).map(it => "{it.name}, 100 µM")
+    made = now.listed.filter(it => it.is_made)
+    expect ticked(tab) == made.map(it => "{it.name}, 100 µM")
+    expect tab.is_visible("Clear ticks") == (made.size + now.removed > 0)
+
+    // Each tube takes 20 µL of the stock, which keeps 20 more.
+    expect tab.texts(css(".supplies dd"))[0] == "{20 * (now.listed.size + now.removed + 1)} µL"
   }
 }

@@ -6,23 +6,18 @@ import ./family { Family, stock }
 import ./kit { Kit }
 import ./plan { Plan }
 import ./progress
+import ./rack
 import ./ticks
 import ./worksheet
 
-// What Undo goes back to. Ids are used again, so a tube's tick has to come back with the tube.
-data Version { plan: Plan, batch: Int, made: List<Text> = [] }
-
-var history = undo.History<Version>.new(max_steps: 200)
-
-// A batch is one set of real tubes. Another starts when the plan is replaced or its ticks cleared.
-var batch = 0
+var history = undo.History<Plan>.new(max_steps: 200)
 
 // Undo would otherwise erase what another tab has done.
 live saved = storage.slot("plan", example.example_plan(), on.outside_change: @history.clear())
 
 var selected_id: Int? = none
 
-pub live plan = @saved.value
+pub live plan = ticks.adopt(@saved.value, progress.old_ticks)
 pub live steps = worksheet.steps_for(@plan)
 pub live is_unreadable = @saved.is_unreadable
 pub live can_undo = @history.can_undo()
@@ -39,39 +34,24 @@ pub fn select_and_reveal(id: Int) {
   if Window.matches_media("(width < 62rem)") { Window.scroll_into_view("inspector") }
 }
 
-fn current() -> Version {
-  Version { plan: @plan, batch: @batch, made: progress.all_ticks }
-}
+fn go_to(next: Plan) {
+  if next != @saved.value { @saved.set(next) }
 
-fn go_to(next: Version) {
-  progress.set_all(ticks_at(next))
-  @batch = next.batch
-  if next.plan != @plan { @saved.set(next.plan) }
-}
-
-// A tube that stays keeps its tick, since Undo can't unmix it. Any other has the one in `next`.
-fn ticks_at(next: Version) -> List<Text> {
-  if next.batch != @batch { return next.made }
-
-  var made = copy progress.all_ticks
-  for tube in next.plan.family.tubes {
-    if @plan.family.position_of(tube.id) is none { ticks.restore(edit made, tube.id, next.made) }
-  }
-
-  made
+  // The earlier page's ticks are in the plan by now, but they're kept until that has been saved.
+  if not @saved.has_failed or rack.is_clear(next.family) { progress.drop_old_ticks() }
 }
 
 // Changes the plan, as one step that can be undone.
 pub fn commit(next: Plan) {
   if next == @plan { return }
-  @history.record(current())
-  go_to(Version { plan: next, batch: @batch })
+  @history.record(@plan)
+  go_to(next)
 }
 
-// Starts on a plan with none of its tubes made, as one step that can be undone.
+// Starts on a plan with nothing made or taken, as one step that can be undone.
 pub fn start_batch(next: Plan) {
-  @history.record(current())
-  go_to(Version { plan: next, batch: @batch + 1 })
+  @history.record(@plan)
+  go_to(rack.cleared(next))
 }
 
 pub fn commit_family(family: Family) { commit(Plan { ..@plan, family }) }
@@ -83,11 +63,11 @@ pub fn change_kit(change: fn(edit Kit)) {
 }
 
 pub fn undo_change() {
-  var earlier = current()
+  var earlier = copy @plan
   if @history.undo(edit earlier) { go_to(earlier) }
 }
 
 pub fn redo_change() {
-  var later = current()
+  var later = copy @plan
   if @history.redo(edit later) { go_to(later) }
 }

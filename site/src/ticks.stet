@@ -1,27 +1,50 @@
-// What a tick on the bench list stands for.
-import ./family { TubeId, stock }
+// Takes over the ticks that an earlier version of the page saved, each as a line of numbers.
+import ./family { Family, TubeId, stock }
+import ./made { Made }
+import ./plan { Plan }
+import ./rack
 import ./units { Concentration }
 import ./worksheet { Step }
+
+// Marks as made each tube that the earlier page would show as ticked. That page let a tube be
+// ticked when its parent wasn't, and such a tube can't have come from the parent that's still to be
+// made.
+pub fn adopt(plan: Plan, saved: [Text]) -> Plan {
+  if saved.is_empty() or not rack.is_clear(plan.family) { return plan }
+
+  steps = worksheet.steps_for(plan)
+  ticked = saved.map(tick => up_to_date(tick, steps[stock].tube.concentration))
+  var tubes = plan.family.tubes
+  for at in 1..steps.size {
+    if not ticked.has(tick_in(steps, steps[at])) { continue }
+
+    var record = Made(plan, at)
+    record.is_from_old_parent = steps[at].source != stock and tubes[steps[at].source].made is none
+    tubes[at].made = record
+  }
+
+  Plan { ..plan, family: Family.of(tubes) catch _ { panic("each record is of this outline") } }
+}
 
 // Where a tube's dye came from. Every tube is as strong as the stock makes it, however far down.
 data Origin { parent: TubeId, stock_strength: Concentration }
 
 // The tick for one of a plan's steps.
-pub fn tick_in(steps: [Step], step: Step) -> Text {
+fn tick_in(steps: [Step], step: Step) -> Text {
   tick_for(step, Origin {
     parent: steps[step.source].tube.id,
     stock_strength: steps[stock].tube.concentration,
   })
 }
 
-// A tick is for what was mixed, so it no longer counts once the plan asks for something else.
+// A tick is for what was mixed, so it doesn't count if the plan asks for something else.
 fn tick_for(step: Step, origin: Origin) -> Text {
   (tube, mix) = (step.tube, step.recipe.mix)
   "{tube.id} {tube.concentration} {origin.parent} {mix.transfer} {mix.diluent} {origin.stock_strength}"
 }
 
-// An earlier version of the page saved ticks without the stock's strength.
-pub fn up_to_date(tick: Str, stock_strength: Concentration) -> Text {
+// The first versions saved ticks without the stock's strength.
+fn up_to_date(tick: Str, stock_strength: Concentration) -> Text {
   if tick.split(' ').list().size == 5 { "{tick} {stock_strength}" } else { tick }
 }
 
@@ -56,58 +79,10 @@ pub proof fn is_for_one_mix(steps: [Step], one: Step, other_steps: [Step], other
   splits_one_way(mix.diluent, last, other_mix.diluent, other_last)
 }
 
-// Drops a tube's tick, whatever was mixed in it, and leaves every other tube's alone.
-pub fn forget(edit made: List<Text>, id: TubeId) {
-  claim every step: Step {
-    every origin: Origin {
-      made.has(tick_for(step, origin))
-        == (step.tube.id != id and (old made).has(tick_for(step, origin)))
-    }
-  }
-
-  prove every step: Step {
-    every origin: Origin {
-      tick_for(step, origin).starts_with("{id} ") == (step.tube.id == id)
-    }
-  } by {
-    starts_with_its_id(step, origin, id)
-  }
-
-  made.retain(tick => not tick.starts_with("{id} "))
-}
-
-// Gives a tube the tick that it has in `kept`, or none, and leaves every other tube's alone.
-pub fn restore(edit made: List<Text>, id: TubeId, kept: [Text]) {
-  claim every step: Step {
-    every origin: Origin {
-      tick = tick_for(step, origin)
-      made.has(tick) == if step.tube.id == id { kept.has(tick) } else { (old made).has(tick) }
-    }
-  }
-
-  prove every step: Step {
-    every origin: Origin {
-      tick_for(step, origin).starts_with("{id} ") == (step.tube.id == id)
-    }
-  } by {
-    starts_with_its_id(step, origin, id)
-  }
-
-  forget(edit made, id)
-  made.append(kept.filter(tick => tick.starts_with("{id} ")))
-}
-
 spec fn led_by(number: Int, rest: [u8]) -> [u8] { signed_decimal(number) + " " + rest }
 
 // A number has no space in it, so the first space is where it ends.
 proof fn splits_one_way(number: Int, rest: [u8], other: Int, other_rest: [u8]) {
   claim (led_by(number, rest) == led_by(other, other_rest))
     == (number == other and rest == other_rest)
-}
-
-proof fn starts_with_its_id(step: Step, origin: Origin, id: TubeId) {
-  claim tick_for(step, origin).starts_with("{id} ") == (step.tube.id == id)
-
-  tick = tick_for(step, origin).bytes
-  prove tick.starts_with("{step.tube.id} ")
 }

@@ -1,6 +1,6 @@
 import ./edits
 import ./family { Tube, stock }
-import ./helpers { draw_plan }
+import ./helpers { draw_plan, with_ticks }
 import ./plan { Plan }
 import ./units { Concentration }
 import ./worksheet
@@ -53,4 +53,11 @@ test "whatever is changed once the tubes are made, one that's still ticked is tr
       }
     }
   }
+}
+
+test "ticks that were saved for every tube are just as if each had been ticked now" (seed: u32) {
+  plan = draw_plan(seed, 8)
+  steps = worksheet.steps_for(plan)
+  saved = steps[stock + 1..].map(step => tick_in(steps, step))
+  expect adopt(plan, saved) == with_ticks(plan, List.filled_by(8, i => i + 1))
 }
