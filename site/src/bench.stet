@@ -100,11 +100,11 @@ view Supplies() {
 
 view Cell(line: Line, field: Str) {
   match field {
-    "tube" => <label class="labeled" class.made={progress.is_made(line.number)}>
+    "tube" => <label class="labeled" class.made={line.is_made}>
       <input
         type="checkbox"
         aria-label="Made tube {line.number}"
-        checked={progress.is_made(line.number)}
+        checked={line.is_made}
         on.change={progress.set_made(line.number, checked)}
       />
       <Swatch family={store.plan.family} at={line.number}/>

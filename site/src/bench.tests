@@ -78,7 +78,7 @@ test "the download has the same steps, and no name can run as a formula" {
   tab.click("Bench list")
   tab.click("Download CSV")
   expect csv.rows(tab.downloads()[0].text(), ',')[1..].map(row => row.join(",")) == [
-    "1,'=Ann,100 µM,1.5 mL microtube,'=PBS,900 µL,P1000,100 µL,P200,0,Dye,1 mM,1 mL,±1.6%,±2.3%,",
+    "1,'=Ann,100 µM,1.5 mL microtube,'=PBS,900 µL,P1000,100 µL,P200,0,Dye,1 mM,1 mL,±1.6%,±2.3%,,",
   ]
 }
 

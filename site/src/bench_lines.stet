@@ -23,11 +23,12 @@ pub data Line {
   likely_error: Text,
   worst_error: Text,
   warnings: Text,
+  is_made: Bool,
 }
 
 pub Line is fields.Fields
 
-// The line names the step's own tube, parent, diluent, volumes, tools and errors.
+// The line names the step's own tube, parent, diluent, volumes, tools and errors, and has its tick.
 spec fn describes(line: Line, step: Step, parent: Step, plan: Plan) -> Bool {
   line.tube == step.tube.name
     and line.concentration == units.concentration_text(step.tube.concentration, plan.scale)
@@ -42,6 +43,7 @@ spec fn describes(line: Line, step: Step, parent: Step, plan: Plan) -> Bool {
     and line.diluent_tool == wording.tool_text(step.diluent)
     and line.likely_error == wording.likely_text(step)
     and line.worst_error == wording.worst_text(step)
+    and line.is_made == (step.tube.made is not none)
 }
 
 // Every flag is spelled out, and a step that has none gets no warning.
@@ -97,6 +99,7 @@ fn line_for(plan: Plan, steps: [Step], number: Size) -> Line {
     likely_error: wording.likely_text(step),
     worst_error: wording.worst_text(step),
     warnings: warnings_for(step, plan),
+    is_made: step.tube.made is not none,
   }
 }
 

@@ -9,7 +9,7 @@ import ./worksheet { Step, is_out_of_range }
 const headings: List<Text> = [
   "Step", "Tube", "Concentration", "Vessel", "Diluent name", "Diluent", "Diluent with", "Transfer",
   "Transfer with", "From step", "From", "From concentration", "Makes", "Likely error",
-  "Worst error", "Warnings",
+  "Worst error", "Warnings", "Made",
 ]
 
 // What a reader finds in a row, under a heading.
@@ -35,6 +35,7 @@ spec fn has_whole_line(row: [Text], line: Line) -> Bool {
     and cell(row, "Likely error") == line.likely_error
     and cell(row, "Worst error") == line.worst_error
     and cell(row, "Warnings") == line.warnings
+    and cell(row, "Made") == if line.is_made { "yes" } else { "" }
 }
 
 pub fn as_csv(plan: Plan) -> Text {
@@ -116,10 +117,12 @@ fn row_for(line: Line) -> List<Text> {
     line.likely_error,
     line.worst_error,
     line.warnings,
+    if line.is_made { "yes" } else { "" },
   ]
 }
 
 fn shortage_row(plan: Plan, source: Step) -> List<Text> {
   start: List<Text> = ["{stock}", source.tube.name, plan.strength_text(source.tube.concentration)]
-  start + List.filled(headings.size - start.size - 1, "") + [wording.shortage_text(source, plan)]
+  end: List<Text> = [wording.shortage_text(source, plan), ""]
+  start + List.filled(headings.size - start.size - end.size, "") + end
 }

@@ -1,4 +1,4 @@
-import ./helpers { draw_plan, molar, plan_from, volume }
+import ./helpers { draw_plan, molar, plan_from, volume, with_ticks }
 import ./units
 
 fn read_back(plan: Plan) -> List<Text> { csv.rows(as_csv(plan), ',').map(row => row.join("|")) }
@@ -6,10 +6,10 @@ fn read_back(plan: Plan) -> List<Text> { csv.rows(as_csv(plan), ',').map(row => 
 test "each figure is under its heading, and each step names its parent's" {
   plan = plan_from(["Dye, 1 mM", "  Ann, 100 uM, 960", "    Bo, 10 uM, 160", "  Cy, 1 uM, 180"])
   expect read_back(plan) == [
-    "Step|Tube|Concentration|Vessel|Diluent name|Diluent|Diluent with|Transfer|Transfer with|From step|From|From concentration|Makes|Likely error|Worst error|Warnings",
-    "1|Ann|100 µM|1.5 mL microtube|diluent|900 µL|P1000|100 µL|P200|0|Dye|1 mM|1 mL|±1.6%|±2.3%|",
-    "2|Bo|10 µM|1.5 mL microtube|diluent|162 µL|P200|18 µL|P20|1|Ann|100 µM|180 µL|±2.1%|±4.2%|",
-    "3|Cy|1 µM|1.5 mL microtube|diluent|199.8 µL|P200|0.2 µL|no pipette|0|Dye|1 mM|200 µL|unknown|unknown|The transfer of 0.2 µL is too small for any of your pipettes.",
+    "Step|Tube|Concentration|Vessel|Diluent name|Diluent|Diluent with|Transfer|Transfer with|From step|From|From concentration|Makes|Likely error|Worst error|Warnings|Made",
+    "1|Ann|100 µM|1.5 mL microtube|diluent|900 µL|P1000|100 µL|P200|0|Dye|1 mM|1 mL|±1.6%|±2.3%||",
+    "2|Bo|10 µM|1.5 mL microtube|diluent|162 µL|P200|18 µL|P20|1|Ann|100 µM|180 µL|±2.1%|±4.2%||",
+    "3|Cy|1 µM|1.5 mL microtube|diluent|199.8 µL|P200|0.2 µL|no pipette|0|Dye|1 mM|200 µL|unknown|unknown|The transfer of 0.2 µL is too small for any of your pipettes.|",
   ]
   expect as_csv(plan).starts_with("\u{feff}Step,")
 }
@@ -18,7 +18,7 @@ test "a shortage of stock comes first, and only if there is one" {
   plan = plan_from(["Dye, 1 mM", "  Ann, 100 uM, 980"])
   expect read_back(Plan { ..plan, stock_on_hand: volume("120") }) == read_back(plan)
   expect read_back(Plan { ..plan, stock_on_hand: volume("119") })[1..] == [
-    "0|Dye|1 mM|||||||||||||There isn't enough stock. You need 120 µL, and have 119 µL.",
+    "0|Dye|1 mM|||||||||||||There isn't enough stock. You need 120 µL, and have 119 µL.|",
     read_back(plan)[1],
   ]
 }
@@ -26,14 +26,20 @@ test "a shortage of stock comes first, and only if there is one" {
 test "each step says what to dilute with, and how strong its parent is" {
   tubes = plan_from(["Fluorescein, 1 mM", "  Ann, 100 uM, 960", "    Bo, 10 uM, 160"])
   plan = Plan { ..tubes, diluent: "PBS" }
-  top = "Step,Tube,Concentration,Vessel,Diluent name,Diluent,Diluent with,Transfer,Transfer with,From step,From,From concentration,Makes,Likely error,Worst error,Warnings"
-  ann = "1,Ann,100 µM,1.5 mL microtube,PBS,900 µL,P1000,100 µL,P200,0,Fluorescein,1 mM,1 mL,±1.6%,±2.3%,"
-  bo = "2,Bo,10 µM,1.5 mL microtube,PBS,162 µL,P200,18 µL,P20,1,Ann,100 µM,180 µL,±2.1%,±4.2%,"
+  top = "Step,Tube,Concentration,Vessel,Diluent name,Diluent,Diluent with,Transfer,Transfer with,From step,From,From concentration,Makes,Likely error,Worst error,Warnings,Made"
+  ann = "1,Ann,100 µM,1.5 mL microtube,PBS,900 µL,P1000,100 µL,P200,0,Fluorescein,1 mM,1 mL,±1.6%,±2.3%,,"
+  bo = "2,Bo,10 µM,1.5 mL microtube,PBS,162 µL,P200,18 µL,P20,1,Ann,100 µM,180 µL,±2.1%,±4.2%,,"
   expect as_csv(plan).lines() == [top, ann, bo]
 
   shortage =
-    `0,Fluorescein,1 mM,,,,,,,,,,,,,"There isn't enough stock. You need 120 µL, and have 100 µL."`
+    `0,Fluorescein,1 mM,,,,,,,,,,,,,"There isn't enough stock. You need 120 µL, and have 100 µL.",`
   expect as_csv(Plan { ..plan, stock_on_hand: volume("100") }).lines() == [top, shortage, ann, bo]
+}
+
+test "the last column says which tubes are made" {
+  plan = with_ticks(plan_from(["Dye, 1 mM", "  Ann, 100 uM, 980", "  Bo, 100 uM, 980"]), [2])
+  expect csv.rows(as_csv(Plan { ..plan, stock_on_hand: 0 }), ',').map(row => row[16])
+    == ["Made", "", "", "yes"]
 }
 
 test "a name with commas, quotes and a line break keeps to its cell" {
@@ -43,7 +49,7 @@ test "a name with commas, quotes and a line break keeps to its cell" {
     as_csv(Plan { ..plan_from(["Dye, 1 mM"]), family: family.Family.of(tubes) }),
     ',',
   )[1]
-  expect row.size == 16 and row[1] == tubes[1].name and row[15].starts_with("The transfer")
+  expect row.size == 17 and row[1] == tubes[1].name and row[15].starts_with("The transfer")
 }
 
 // This reads the text as a technician would, and so covers the wording and the CSV writer too.

@@ -19,8 +19,6 @@ pub fn drop_old_ticks() {
 
 pub live made_count = store.plan.family.tubes.count(tube => tube.made is not none)
 
-pub fn is_made(at: Size) -> Bool { store.plan.family.tubes.get(at)?.made is not none }
-
 pub fn set_made(at: Size, made: Bool) {
   attempt(
     () => store.commit_family(
