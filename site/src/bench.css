@@ -31,6 +31,8 @@ label.labeled { font-weight: 400 }
 }
 
 .made strong { text-decoration: line-through }
+.makes { justify-items: end; gap: 0.15rem }
+.again { white-space: nowrap }
 .tally progress { flex: 1; width: auto }
 
 @media screen and (width < 40rem) {
@@ -42,6 +44,6 @@ label.labeled { font-weight: 400 }
   .large { font-size: 1.15em }
   .supplies dd { font-size: 1.1rem; line-height: 1.5rem }
   .supplies .vessels dd { font-size: 0.85rem }
-  .tally { display: none }
+  .tally, .again { display: none }
   .supplies { padding: 0.5rem 0.75rem; column-gap: 2rem }
 }

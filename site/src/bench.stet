@@ -23,6 +23,11 @@ fn column(field: Str, label: Str, numeric: Bool = false) -> data_table.Column {
 
 const one_page = data_table.Query { page_size: max_tubes }
 
+fn make_again(number: Size) {
+  progress.make_again(number)
+  Window.focus("made-{number}")
+}
+
 pub view Bench() {
   live lines = bench_lines.lines_for(store.plan, store.steps)
   live columns = [
@@ -103,13 +108,14 @@ view Cell(line: Line, field: Str) {
     "tube" => <label class="labeled" class.made={line.is_made}>
       <input
         type="checkbox"
+        id="made-{line.number}"
         aria-label="Made tube {line.number}"
         checked={line.is_made}
         on.change={progress.set_made(line.number, checked)}
       />
       <Swatch family={store.plan.family} at={line.number}/>
       <div class="figure">
-        <strong>"{line.tube}, {line.concentration}"</strong>
+        <strong id="name-{line.number}">"{line.tube}, {line.concentration}"</strong>
         <small>{line.vessel}</small>
         if not line.warnings.is_empty() {
           <small class="warnings"><Icon name={icons.triangle_alert}/>{line.warnings}</small>
@@ -121,7 +127,19 @@ view Cell(line: Line, field: Str) {
     "source" => <div class="labeled">
       <Swatch family={store.plan.family} at={line.source_number}/>{line.source}
     </div>
-    "makes" => <span class="amount">{line.makes}</span>
+    "makes" => <div class="figure makes">
+      <span class="amount">{line.makes}</span>
+      // The rows may shift, and the second half of a double click mustn't throw away another tube.
+      if line.is_made {
+        <button
+          class="small again"
+          aria-describedby="name-{line.number}"
+          on.click={if event.click_count < 2 { make_again(line.number) }}
+        >
+          "Make again"
+        </button>
+      }
+    </div>
     else => <div class="figure">
       <span>{line.likely_error}</span>
       if line.worst_error != line.likely_error {

@@ -28,7 +28,7 @@ pub view Help(on.close) {
         </li>
         <li>
           <strong>"Take the list to the bench. "</strong>
-          "Print it, or tick it off here. The plan is saved in this browser, and is sent nowhere."
+          "Print it, or tick it off here. A ticked tube counts as made, and later requests draw on its spare. If it's spilled or too small, press Make again. The plan is saved in this browser, and is sent nowhere."
         </li>
       </ol>
       <shortcuts.Sheet commands={commands}/>

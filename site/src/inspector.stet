@@ -6,6 +6,7 @@ import ./contents { Contents }
 import ./dye { Swatch }
 import ./edits
 import ./family { stock }
+import ./progress
 import ./store
 import ./suggestions { Suggestions }
 import ./tube_fields { MainFields, OtherFields }
@@ -18,6 +19,11 @@ fn remove_selected() {
     store.select(family.parent_of(at).id)
     toasts.show(wording.removal_text(family, at))
   })
+}
+
+fn make_selected_again() {
+  progress.make_again(store.selected)
+  Window.focus("inspector")
 }
 
 pub view Inspector() {
@@ -43,6 +49,12 @@ pub view Inspector() {
         </button>
       }
     </header>
+    if @step.tube.made is not none {
+      <div class="row">
+        <span class="badge success"><Icon name={icons.check}/>"Made"</span>
+        <button class="small end" on.click={make_selected_again()}>"Make again"</button>
+      </div>
+    }
     <MainFields key={@step.tube.id} at={@at} tube={@step.tube}/>
     if not @step.flags.is_empty() { <Suggestions at={@at} step={@step}/> }
     <Contents at={@at} step={@step}/>

@@ -36,7 +36,7 @@ fn is_unused(step: Step) -> Bool {
 
 // The pixels that a row needs for its indent, and for each badge after the first.
 fn extra_width(step: Step) -> Int {
-  badges = step.flags.size + if is_unused(step) { 1 } else { 0 }
+  badges = step.flags.size + [step.tube.made is not none, is_unused(step)].count(it => it)
   16 * step.tube.depth + 36 * max(badges - 1, 0)
 }
 
@@ -71,6 +71,9 @@ view TubeLine(at: Size, step: Step) {
     <Swatch family={store.plan.family} at={at}/>
     <span class="name">
       <span class="label">{step.tube.name}</span>
+      if step.tube.made is not none {
+        <span class="badge success"><Icon name={icons.check}/><span>"Made"</span></span>
+      }
       for flag in step.flags key flag {
         <span
           class="badge flag"

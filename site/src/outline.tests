@@ -1,5 +1,5 @@
 import test_tabs { css, open_tab }
-import ./helpers { draw_plan }
+import ./helpers { draw_plan, draw_started_plan }
 import ./page_helpers {
   anns_warnings, column, open_plan, open_sample, outline_of, troubled_plan, tube_row,
 }
@@ -41,7 +41,8 @@ test "on a phone, a tube with three flags still shows its name" {
 
 test "every tube shows its name and all its badges, however deep it is and at any width" {
   set_time_limit(120s)
-  tab = open_plan(draw_plan(u32(each(0..4)), 25))
+  seed = u32(each(0..6))
+  tab = open_plan(if seed < 4 { draw_plan(seed, 25) } else { draw_started_plan(seed, 25) })
   for width in [320, 360, 600, 760, 1000, 1280] {
     tab.resize(width, 900)
     names = tab.bounding_boxes(css(".tube-line .name"))

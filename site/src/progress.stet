@@ -26,3 +26,7 @@ pub fn set_made(at: Size, made: Bool) {
     )
   )
 }
+
+pub fn make_again(at: Size) {
+  attempt(() => store.commit_family(rack.make_again(store.plan.family, at)))
+}
