@@ -31,8 +31,7 @@ label.labeled { font-weight: 400 }
 }
 
 .made strong { text-decoration: line-through }
-.makes { justify-items: end; gap: 0.15rem }
-.again { white-space: nowrap }
+.again { border: 1px solid var(--border); background: var(--card); white-space: nowrap }
 .tally progress { flex: 1; width: auto }
 
 @media screen and (width < 40rem) {

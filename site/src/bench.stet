@@ -127,8 +127,8 @@ view Cell(line: Line, field: Str) {
     "source" => <div class="labeled">
       <Swatch family={store.plan.family} at={line.source_number}/>{line.source}
     </div>
-    "makes" => <div class="figure makes">
-      <span class="amount">{line.makes}</span>
+    "makes" => <div>
+      <div class="amount">{line.makes}</div>
       // The rows may shift, and the second half of a double click mustn't throw away another tube.
       if line.is_made {
         <button
