@@ -29,8 +29,8 @@ spec fn is_no_worse(now: Step, was: Step) -> Bool {
     }
 }
 
-// A ticked tube is neither changed nor made again. Its need is no more than it holds, or else no more
-// than it was.
+// A ticked tube is neither changed nor made again. Its need is no more than it holds, or else no
+// more than it was.
 spec fn spares_what_is_made(now: Step, was: Step) -> Bool {
   record = was.tube.made else return now.tube.made is none
   (now.tube.made is some(kept) and kept.label == record.label)
@@ -107,7 +107,10 @@ fn is_worse(step: Step, was: Step) -> Bool {
   (tube, earlier) = (step.tube, was.tube)
   if tube.at_least < earlier.at_least { return true }
   if (tube.id, tube.name[..], tube.concentration, tube.own_use, tube.remainder)
-    != (earlier.id, earlier.name[..], earlier.concentration, earlier.own_use, earlier.remainder) { return true }
+      != (earlier.id, earlier.name[..], earlier.concentration, earlier.own_use, earlier.remainder) {
+    return true
+  }
+
   if disturbs_what_is_made(step, was) { return true }
   if was.accuracy is none {
     return step.flags.any(it => it != :imprecise and not was.flags.has(it))

@@ -50,19 +50,28 @@ pub fn plan_from(lines: [Str]) -> Plan {
 // Ticks the tubes at these positions, in this order.
 pub fn with_ticks(plan: Plan, positions: [Size]) -> Plan {
   var next = copy plan
-  for at in positions { next.family = rack.tick(next, at) catch _ { panic("it can't be ticked") } }
+  for at in positions {
+    next.family = rack.tick(next, at) catch _ { panic("it can't be ticked") }
+  }
+
   next
 }
 
 // Adds a tube as the last of those under `parent`.
 pub fn with_tube(plan: Plan, parent: Size, line: Str) -> Plan {
   tube = Tube { ..tubes_from([line])[0], id: plan.family.unused_id() }
-  Plan { ..plan, family: edits.add(plan.family, parent, tube) catch _ { panic("it can't be added") } }
+  Plan {
+    ..plan,
+    family: edits.add(plan.family, parent, tube) catch _ { panic("it can't be added") },
+  }
 }
 
 pub fn with_need(plan: Plan, at: Size, own_use: Str) -> Plan {
   tube = Tube { ..plan.family.tubes[at], own_use: volume(own_use) }
-  Plan { ..plan, family: edits.update(plan.family, at, tube) catch _ { panic("it's never refused") } }
+  Plan {
+    ..plan,
+    family: edits.update(plan.family, at, tube) catch _ { panic("it's never refused") },
+  }
 }
 
 // Each flag's tube, its label and its warning.
@@ -174,7 +183,9 @@ pub fn draw_tight_plan(seed: u32, count: Size) -> Plan {
 pub fn draw_started_plan(seed: u32, count: Size) -> Plan {
   var rng = random.new(seed), plan = draw_plan(seed, count)
   for at in 1..=count {
-    if rng.below(4) > 0 { plan.family = rack.tick(plan, at) catch _ { continue } }
+    if rng.below(4) > 0 {
+      plan.family = rack.tick(plan, at) catch _ { continue }
+    }
   }
 
   for at in 1..=count {
@@ -183,7 +194,9 @@ pub fn draw_started_plan(seed: u32, count: Size) -> Plan {
       0 => rack.make_again(plan.family, at)
       1 => edits.update(plan.family, at, tube)
       else => continue
-    } catch _ { panic("neither is refused") }
+    } catch _ {
+      panic("neither is refused")
+    }
   }
 
   plan

@@ -1,4 +1,5 @@
-// All that a person enters, and what they have made so far. Everything else on the page is worked out from this.
+// All that a person enters, and what they have made so far. Everything else on the page is worked
+// out from this.
 import json { Json }
 import ./family { Family }
 import ./kit { Kit }

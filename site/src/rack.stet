@@ -2,9 +2,30 @@
 import ./family { Family, Refusal, Tube, stock }
 import ./made { Made }
 import ./plan { Plan }
+import ./worksheet
+
+// Every other tube is ticked if it was, and with the same label and volumes.
+spec fn leaves_others(before: Family, after: Family, at: Size) -> Bool {
+  after.tubes.size == before.tubes.size and every i, was in before.tubes {
+    now = after.tubes[i]
+    now.id == was.id
+      and (i == at or (now.made?.label == was.made?.label and now.made?.mix == was.made?.mix))
+  }
+}
 
 // Records the tube as made, just as the bench list has it.
 pub fn tick(plan: Plan, at: Size) -> Family {
+  claim if succeeds { leaves_others(plan.family, result, at) }
+  claim if succeeds {
+    plan.family.parents[at] == stock or plan.family.parent_of(at).made is not none
+  }
+
+  claim if succeeds {
+    result.tubes[at].made is some(record)
+      and record.mix == worksheet.steps_for(plan)[at].recipe.mix
+      and not record.is_from_old_parent
+  }
+
   (tube, parent) = (plan.family.tubes[at], plan.family.parent_of(at))
   if at == stock { fail Refusal.stock_is_fixed }
   if tube.made is not none { fail Refusal.already_made(tube) }
@@ -19,6 +40,10 @@ pub fn tick(plan: Plan, at: Size) -> Family {
 
 // The tube was never made. So its transfer goes back, and nothing can have been taken from it.
 pub fn untick(family: Family, at: Size) -> Family {
+  claim if succeeds {
+    leaves_others(family, result, at) and result.tubes[at].made is none
+  }
+
   if family.tubes[at].made is none { return family }
 
   for child in family.children_of(at) {
@@ -34,6 +59,16 @@ pub fn untick(family: Family, at: Size) -> Family {
 
 // Throws the tube away, so that it's planned afresh. Its transfer stays taken.
 pub fn make_again(family: Family, at: Size) -> Family {
+  claim if succeeds {
+    leaves_others(family, result, at) and result.tubes[at].made is none
+  }
+
+  claim if succeeds and family.tubes[at].made is not none {
+    result.tubes[at].lost == 0
+      and result.tubes[family.parents[at]].lost
+        == family.parent_of(at).lost + family.tubes[at].taken_from_parent()
+  }
+
   if family.tubes[at].made is none { return family }
 
   var tubes = family.tubes
@@ -48,6 +83,8 @@ pub fn make_again(family: Family, at: Size) -> Family {
 
 // The same plan, with nothing made or taken.
 pub fn cleared(plan: Plan) -> Plan {
+  claim is_clear(result.family)
+
   family = Family.of(plan.family.tubes.map(unmade)) catch _ { panic("the outline is the same") }
   Plan { ..plan, family }
 }

@@ -2,7 +2,7 @@
 import unicode
 import ./edits
 import ./family { Family, Refusal, Tube, max_tubes, stock }
-import ./harm { respects_stock }
+import ./harm { is_harmless, respects_stock }
 import ./plan { Plan }
 import ./remedies
 import ./rounding
@@ -38,6 +38,13 @@ pub fn add_anywhere(plan: Plan, request: Request) -> Family {
       worksheet.steps_for(Plan { ..plan, family: add_under(plan.family, stock, request) }),
       worksheet.steps_for(Plan { ..plan, family: result }),
       plan.stock_on_hand,
+    )
+  }
+
+  claim if succeeds {
+    is_harmless(
+      worksheet.steps_for(Plan { ..plan, family: add_under(plan.family, stock, request) }),
+      worksheet.steps_for(Plan { ..plan, family: result }),
     )
   }
 

@@ -130,6 +130,14 @@ pub fn steps_for(plan: Plan) -> List<Step> {
       }
   }
 
+  // What's poured into a tube covers all that has left it or is still to, or else it's flagged.
+  claim every i, step in result {
+    given = step.tube.lost + drawn_from(i, 1, family, recipes_shown)
+    step.flags.has(:runs_short)
+      or step.recipe.mix.transfer + step.recipe.mix.diluent
+        >= step.tube.own_use + given + step.recipe.remainder
+  }
+
   // There's a warning if the stock would run out.
   claim if plan.stock_on_hand is some(on_hand) and on_hand < result[stock].recipe.make {
     result[stock].flags == [:stock_short]
@@ -156,6 +164,13 @@ pub fn steps_for(plan: Plan) -> List<Step> {
   unserved = shortages.unserved(plan.family, recipes)
   var steps: List<Step> = [stock_step(plan, recipes[stock])]
   for i in 1..recipes.size {
+    invariant every k in 1..i {
+      steps[k].flags.has(:parent_runs_out) == unserved[k]
+        and if unserved[k] {
+          steps[k].shortfall == lack_of(family.parents[k], family, recipes)
+        }
+    }
+
     source = plan.family.parents[i]
     steps.push(
       next_step(
@@ -169,6 +184,7 @@ pub fn steps_for(plan: Plan) -> List<Step> {
     )
   }
 
+  prove steps.map(step => step.recipe) == recipes
   steps
 }
 
