@@ -74,6 +74,14 @@ pub fn with_need(plan: Plan, at: Size, own_use: Str) -> Plan {
   }
 }
 
+// What each tube but the stock makes, then its diluent and its transfer.
+pub fn volumes_of(plan: Plan) -> List<Text> {
+  worksheet.steps_for(plan)[1..].map(step => {
+    parts = [step.recipe.mix.diluent, step.recipe.mix.transfer].map(units.volume_text)
+    "{units.volume_text(step.recipe.make)} = {parts.join(" + ")}"
+  })
+}
+
 // Each flag's tube, its label and its warning.
 pub fn troubles(plan: Plan) -> List<Text> {
   worksheet.steps_for(plan).flat_map(step => step.flags.map(flag => {

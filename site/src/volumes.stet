@@ -214,8 +214,8 @@ fn recipe_for(tube: Tube, source: Concentration, drawn: Int, vessels: [Vessel]) 
   if tube.made is some(record) { return made_recipe(tube, record, for_children, vessels) }
 
   (vessel, remainder) = choose_vessel(tube, source, for_children, vessels)
-  make = volume_to_make(tube, for_children, remainder)
-  Recipe { make, mix: mix_for(make, tube.concentration, source), for_children, remainder, vessel }
+  make = volume_to_make(tube, source, for_children, remainder)
+  Recipe { make, mix: mix_in(tube, source, make), for_children, remainder, vessel }
 }
 
 fn made_recipe(tube: Tube, record: Made, for_children: Int, vessels: [Vessel]) -> Recipe {
@@ -235,10 +235,22 @@ fn stock_recipe(tube: Tube, drawn: Int, vessels: [Vessel]) -> Recipe {
   Recipe { make, mix: Mix { transfer: make, diluent: 0 }, for_children, remainder, vessel }
 }
 
-fn volume_to_make(tube: Tube, for_children: Int, remainder: Int) -> Int {
+fn volume_to_make(tube: Tube, source: Concentration, for_children: Int, remainder: Int) -> Int {
   require for_children >= 0 and remainder >= 0
 
-  max(tube.at_least, rounding.tidy_up(tube.own_use + for_children + remainder))
+  needed = tube.own_use + for_children + remainder
+
+  // Rounding alone mustn't take a tube of a series from 375 µL to 380 µL.
+  if needed <= tube.at_least and tube.preset_mix(source) is not none { return tube.at_least }
+
+  max(tube.at_least, rounding.tidy_up(needed))
+}
+
+fn mix_in(tube: Tube, source: Concentration, make: Int) -> Mix {
+  require make >= 0 and tube.concentration <= source
+
+  if make == tube.at_least and tube.preset_mix(source) is some(mix) { return mix }
+  mix_for(make, tube.concentration, source)
 }
 
 // Returns the smallest vessel that's large enough, and what will be left in the bottom. A larger
@@ -265,12 +277,11 @@ fn most_kept(vessels: [Vessel]) -> Int { vessels.map(it => it.remainder).max() e
 fn has_room(vessel: Vessel, tube: Tube, source: Concentration, for_children: Int) -> Bool {
   require tube.concentration <= source and for_children >= 0
 
-  make = volume_to_make(tube, for_children, tube.remainder else vessel.remainder)
+  make = volume_to_make(tube, source, for_children, tube.remainder else vessel.remainder)
   if make > vessel.capacity { return false }
 
   // The mix comes to at most 0.5% more, so it only has to be worked out near the brim.
-  201 * make <= 200 * vessel.capacity
-    or mix_for(make, tube.concentration, source).total() <= vessel.capacity
+  201 * make <= 200 * vessel.capacity or mix_in(tube, source, make).total() <= vessel.capacity
 }
 
 // Rounding to the pipettes' dials leaves a tube within 1% of the concentration on its label. That
