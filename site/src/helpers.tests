@@ -5,6 +5,7 @@ import ./family { Family, Tube }
 import ./kit { Kit, Pipette, Vessel }
 import ./plan { Plan }
 import ./rack
+import ./requests
 import ./units
 import ./wording
 import ./worksheet
@@ -93,6 +94,21 @@ pub fn troubles(plan: Plan) -> List<Text> {
 // Ann is 990 + 110 µL, with 62 to spare, and Bo is 162 + 18 µL, with none.
 pub fn ann_and_bo() -> Plan {
   Plan { ..plan_from(["Dye, 1 mM", "  Ann, 100 uM, 1 mL", "    Bo, 10 uM, 160"]), diluent: "PBS" }
+}
+
+// Dye at 1 mM, and a series named Std that has a Transfer.
+pub fn even_series(
+  count: Int,
+  own_use: Str,
+  factor: Str,
+  transfer: Str,
+  first: Str = "100 uM",
+) -> Plan {
+  plan = plan_from(["Dye, 1 mM"])
+  series =
+    requests.read_series(requests.read_request("Std", first, own_use, :molar), factor, "{count}")
+  setting = requests.read_setting(transfer, factor)
+  Plan { ..plan, family: requests.add_even_series(plan, 0, series, setting) }
 }
 
 // Generated tests describe a tube like this, since few lists of random tubes are an outline.

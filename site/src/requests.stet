@@ -4,9 +4,10 @@ import ./edits
 import ./family { Family, Refusal, Tube, max_tubes, stock }
 import ./harm { is_harmless, respects_stock }
 import ./plan { Plan }
+import ./presets
 import ./remedies
 import ./rounding
-import ./units { Concentration, Scale, Unreadable, Volume }
+import ./units { Concentration, Scale, Unreadable, Volume, volume_text }
 import ./worksheet
 
 // A tube that has no place in the outline yet. If its name is empty, it's given one.
@@ -89,14 +90,19 @@ pub fn add_list(plan: Plan, list: [Request]) -> Family {
   grown.family
 }
 
-// A serial dilution of `count` tubes that begins with `first`. A concentration that doesn't come
-// out even is rounded, and the next is still worked out from the first, so nothing drifts.
-pub fn read_series(first: Request, factor: Str, count: Str) -> List<Request> {
-  fold = factor.trim().to_float() else 0.0
+fn read_factor(text: Str) -> F64 {
+  fold = text.trim().to_float() else 0.0
   if not 1.1 <= fold <= 1e6 {
     fail Unreadable { reason: "The factor has to be from 1.1 to a million." }
   }
 
+  fold
+}
+
+// A serial dilution of `count` tubes that begins with `first`. A concentration that doesn't come
+// out even is rounded, and the next is still worked out from the first, so nothing drifts.
+pub fn read_series(first: Request, factor: Str, count: Str) -> List<Request> {
+  fold = read_factor(factor)
   size = count.trim().to_int() else 0
   if not 2 <= size < max_tubes {
     fail Unreadable { reason: "A series has from 2 to {max_tubes - 1} tubes." }
@@ -128,4 +134,55 @@ pub fn add_series(family: Family, parent: Size, series: [Request]) -> Family {
   }
 
   grown
+}
+
+// The volume that's carried down a series, and what each of its tubes makes.
+pub data Setting { transfer: Volume, make: Volume } where 0 < transfer <= make
+
+pub fn read_setting(transfer_text: Str, factor: Str) -> Setting {
+  transfer = units.read_volume(transfer_text)
+  if transfer == 0 {
+    fail Unreadable { reason: "The Transfer has to be more than zero." }
+  }
+
+  if rounding.dial_up(transfer) != transfer {
+    (typed, nearest) = (volume_text(transfer), volume_text(rounding.dial_nearest(transfer)))
+    fail Unreadable { reason: "A pipette's dial can't show {typed}. Try a Transfer of {nearest}." }
+  }
+
+  make = Volume.of((F64(transfer) * read_factor(factor)).round().to_int_clamped())
+    else fail Unreadable { reason: "That Transfer would make tubes of over 10 L." }
+  Setting { transfer, make }
+}
+
+// Adds a series that one pipette setting carries all the way down, or refuses it.
+pub fn add_even_series(plan: Plan, parent: Size, series: [Request], setting: Setting) -> Family {
+  first = plan.family.end_of_branch(parent)
+  end = first + series.size
+  plain = add_series(plan.family, parent, series)
+  var tubes = copy plain.tubes
+  for at in first..end {
+    (concentration, source) = (tubes[at].concentration, plain.parent_of(at).concentration)
+    preset = if at == first {
+      presets.for_first_tube(setting.make, concentration, source)
+    } else {
+      presets.for_later_tube(setting.transfer, setting.make, concentration, source)
+        else fail Unreadable {
+          reason: "Tube {at - first + 1} would be too weak for this page to label to within 1%.",
+        }
+    }
+
+    tubes[at] = Tube { ..tubes[at], at_least: setting.make, preset }
+  }
+
+  // A tube that needs more than the setting makes would grow, and take a larger transfer.
+  family = Family.of(tubes)
+  steps = worksheet.steps_for(Plan { ..plan, family })
+  if steps[first..end].any(step => step.recipe.make != setting.make) {
+    fail Unreadable {
+      reason: "Tubes of {volume_text(setting.make)} are too small for the Volume of each, the Transfer and the unusable remainder. Use a larger Transfer.",
+    }
+  }
+
+  family
 }
