@@ -59,6 +59,7 @@ view SeriesDialog(on.close) {
   var factor = "2"
   var count = "6"
   var own_use = ""
+  var transfer = ""
   var parent_id: Int = store.steps[store.selected].tube.id
   var problem: Text? = none
 
@@ -72,7 +73,18 @@ view SeriesDialog(on.close) {
 
   fn add() {
     parent = store.plan.family.position_of(@parent_id) else stock
-    store.commit_family(requests.add_series(store.plan.family, parent, series()))
+    store.commit_family(
+      if @transfer.is_blank() {
+        requests.add_series(store.plan.family, parent, series())
+      } else {
+        requests.add_even_series(
+          store.plan,
+          parent,
+          series(),
+          requests.read_setting(@transfer, @factor),
+        )
+      }
+    )
     on.close()
   }
 
@@ -103,6 +115,11 @@ view SeriesDialog(on.close) {
       <label>"Volume of each" <input placeholder="500 µL" value={edit @own_use}/></label>
       <label>"Dilution factor" <input inputmode="decimal" value={edit @factor}/></label>
       <label>"Number of tubes" <input inputmode="numeric" value={edit @count}/></label>
+      <label>
+        "Transfer"
+        <input aria-label="Transfer" placeholder="What's needed" value={edit @transfer}/>
+        <small>"Fill it in to use one pipette setting."</small>
+      </label>
     </div>
     <p class="muted series-preview">
       if @preview.is_empty() {

@@ -1,7 +1,9 @@
 // A morning at the bench, as the owner described it. Each test starts from Ann and Bo.
 import test_tabs { BrowserTab, css }
 import ./helpers { ann_and_bo }
-import ./page_helpers { column, enter, open_plan, open_text, outline_of, tube_row }
+import ./page_helpers {
+  add, column, enter, left_in, open_plan, open_text, outline_of, set, tube_row,
+}
 
 with test_tabs
 
@@ -18,28 +20,9 @@ fn open_with_ticks(count: Int) -> BrowserTab {
   tab
 }
 
-fn set(tab: BrowserTab, tube: Str, field: Str, text: Str) {
-  tab.click(tube_row(tube))
-  enter(tab, field, text)
-}
-
 fn press(tab: BrowserTab, tube: Str, button: Str) {
   tab.click(tube_row(tube))
   tab.click(button)
-}
-
-fn add(tab: BrowserTab, name: Str, strength: Str, need: Str, parent: Str) {
-  tab.type("New tube", name)
-  tab.type("Need volume", need)
-  tab.type("From", parent)
-  enter(tab, "At concentration", strength)
-}
-
-// The tube's Spare, and its warnings.
-fn left_in(tab: BrowserTab, tube: Str) -> Text {
-  tab.click(tube_row(tube))
-  spare = tab.texts(css(".contents dl div")).filter(it => it.starts_with("Spare"))
-  (spare + tab.texts(css(".problem"))).join(" ")
 }
 
 // The transfer, the diluent and the likely error in the tube's panel.

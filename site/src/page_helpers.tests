@@ -56,6 +56,25 @@ pub fn open_text(tab: BrowserTab, text: Str) {
 
 pub fn tube_row(name: Str) -> Text { css(".tube-line .label", text: name) }
 
+pub fn set(tab: BrowserTab, tube: Str, field: Str, text: Str) {
+  tab.click(tube_row(tube))
+  enter(tab, field, text)
+}
+
+pub fn add(tab: BrowserTab, name: Str, strength: Str, need: Str, parent: Str) {
+  tab.type("New tube", name)
+  tab.type("Need volume", need)
+  tab.type("From", parent)
+  enter(tab, "At concentration", strength)
+}
+
+// The tube's Spare, and its warnings.
+pub fn left_in(tab: BrowserTab, tube: Str) -> Text {
+  tab.click(tube_row(tube))
+  spare = tab.texts(css(".contents dl div")).filter(it => it.starts_with("Spare"))
+  (spare + tab.texts(css(".problem"))).join(" ")
+}
+
 // One of the outline's columns, from top to bottom.
 pub fn column(tab: BrowserTab, class: Str) -> List<Text> { tab.texts(css(".tube-line .{class}")) }
 

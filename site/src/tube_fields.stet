@@ -118,4 +118,14 @@ pub view OtherFields(at: Size, step: Step) {
       on.enter={change_selected(it => it.remainder = read_unless_blank(value))}
     />
   </div>
+  if step.tube.made is none
+      and step.tube.preset_mix(store.plan.family.parent_of(at).concentration) is not none {
+    <small class="muted series-note">
+      if step.recipe.make == step.tube.at_least {
+        "Its series set these volumes. Clear “Make at least” to make only what's needed."
+      } else {
+        "It needs more than the {volume_text(step.tube.at_least)} that its series set, so its volumes have changed."
+      }
+    </small>
+  }
 }
