@@ -36,10 +36,16 @@ fn may_be_helped(steps: [Step], at: Size) -> Bool {
   at != stock and steps[at].tube.made is none and not steps[at].flags.is_empty()
 }
 
-pub fn better_parent(plan: Plan, steps: [Step], at: Size) -> Remedy? {
+fn better_parent(plan: Plan, steps: [Step], at: Size) -> Remedy? {
   claim if result is some(remedy) { is_sound(remedy, plan, steps, at) }
 
-  helpful(proposals.new_parents(plan, steps, at), plan, steps, at).min_by(it => it.outcome.rank())
+  better_parents(plan, steps, at).min_by(it => it.outcome.rank())
+}
+
+pub fn better_parents(plan: Plan, steps: [Step], at: Size) -> List<Remedy> {
+  claim every remedy in result { is_sound(remedy, plan, steps, at) }
+
+  helpful(proposals.new_parents(plan, steps, at), plan, steps, at)
 }
 
 fn larger_volume(plan: Plan, steps: [Step], at: Size) -> Remedy? {

@@ -1,14 +1,14 @@
 // Adds the tubes that experiments ask for.
 import unicode
 import ./edits
-import ./family { Family, Refusal, Tube, max_tubes, stock }
+import ./family { Family, Refusal, Tube, TubeId, max_tubes, stock }
 import ./harm { is_harmless, respects_stock }
 import ./plan { Plan }
 import ./presets
 import ./remedies
 import ./rounding
 import ./units { Concentration, Scale, Unreadable, Volume, volume_text }
-import ./worksheet
+import ./worksheet { Step }
 
 // A tube that has no place in the outline yet. If its name is empty, it's given one.
 pub data Request { name: Text, concentration: Concentration, own_use: Volume }
@@ -53,7 +53,26 @@ pub fn add_anywhere(plan: Plan, request: Request) -> Family {
   steps = worksheet.steps_for(added)
   last = steps.size - 1
   if steps[last].flags.is_empty() { return added.family }
-  remedies.better_parent(added, steps, last)?.family else added.family
+
+  // Nobody chose this move, so it mustn't take a series off its pipette setting.
+  kept = ids_at_presets(steps)
+  moves =
+    remedies.better_parents(added, steps, last).filter(it => keeps_presets(plan, it.family, kept))
+  moves.min_by(it => it.outcome.rank())?.family else added.family
+}
+
+// The tubes that have the volumes that their series set.
+fn ids_at_presets(steps: [Step]) -> List<TubeId> {
+  steps
+    .filter(it => it.tube.preset_mix(steps[it.source].tube.concentration) == it.recipe.mix)
+    .map(it => it.tube.id)
+}
+
+fn keeps_presets(plan: Plan, family: Family, ids: [TubeId]) -> Bool {
+  if ids.is_empty() { return true }
+
+  still = ids_at_presets(worksheet.steps_for(Plan { ..plan, family }))
+  ids.all(id => still.has(id))
 }
 
 // Reads a name, a concentration and a volume from each line. Tabs separate them if the line came

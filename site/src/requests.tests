@@ -1,5 +1,7 @@
 import random
-import ./helpers { draw_started_plan, even_series, molar, plan_from, sketch, volume, volumes_of }
+import ./helpers {
+  draw_started_plan, even_series, molar, plan_from, sketch, volume, volumes_of, with_need,
+}
 
 fn series_of(first: Str, factor: Str, count: Str) -> List<Text> {
   read_series(read_request("S", first, "", :molar), factor, count)
@@ -128,4 +130,18 @@ test "a series has one setting, wherever it's added and whatever the lab has" (s
     expect step.recipe.mix.transfer == transfer
     expect step.recipe.mix.diluent == rounding.dial_up(make - transfer)
   }
+}
+
+test "Best parent may use a series' spare, but doesn't change its volumes" {
+  // Std 1 has 30 µL to spare. Std 2 has none, and Bo would be most exact with 19.6 µL of it.
+  plan = with_need(even_series(2, "450", "2", "500"), 2, "980")
+  request = read_request("Bo", "1 uM", "960", :molar)
+  family = add_anywhere(plan, request)
+  expect sketch(family) == "Dye .Std 1 ..Std 2 ..Bo"
+  expect volumes_of(Plan { ..plan, family })[..2] == volumes_of(plan)
+
+  // With no spare in either, it takes a suggestion to move Bo.
+  full = Plan { ..plan, family: add_anywhere(with_need(plan, 1, "480"), request) }
+  expect sketch(full.family) == "Dye .Std 1 ..Std 2 .Bo"
+  expect sketch(remedies.fix_all(full)) == "Dye .Std 1 ..Std 2 ...Bo"
 }
