@@ -174,13 +174,40 @@ pub fn read_setting(transfer_text: Str, factor: Str) -> Setting {
   Setting { transfer, make }
 }
 
+// Each of the `count` tubes from `first` on makes the same volume. Each after the first takes just
+// the transfer, and they all have the same diluent.
+spec fn has_one_setting(steps: [Step], first: Int, count: Int, setting: Setting) -> Bool {
+  first >= 0
+    and first + count <= steps.size
+    and (every i in first..first + count { steps[i].recipe.make == setting.make })
+    and every i in first + 1..first + count {
+      steps[i].recipe.mix.transfer == setting.transfer
+        and steps[i].recipe.mix.diluent == steps[first + 1].recipe.mix.diluent
+    }
+}
+
 // Adds a series that one pipette setting carries all the way down, or refuses it.
 pub fn add_even_series(plan: Plan, parent: Size, series: [Request], setting: Setting) -> Family {
+  claim if succeeds {
+    has_one_setting(
+      worksheet.steps_for(Plan { ..plan, family: result }),
+      plan.family.end_of_branch(parent),
+      series.size,
+      setting,
+    )
+  }
+
   first = plan.family.end_of_branch(parent)
   end = first + series.size
   plain = add_series(plan.family, parent, series)
   var tubes = copy plain.tubes
   for at in first..end {
+    invariant every i in first + 1..at {
+      tubes[i].preset is some(it)
+        and it.mix.transfer == setting.transfer
+        and it.mix.diluent == rounding.dial_up(setting.make - setting.transfer)
+    }
+
     (concentration, source) = (tubes[at].concentration, plain.parent_of(at).concentration)
     preset = if at == first {
       presets.for_first_tube(setting.make, concentration, source)
@@ -197,7 +224,9 @@ pub fn add_even_series(plan: Plan, parent: Size, series: [Request], setting: Set
   // A tube that needs more than the setting makes would grow, and take a larger transfer.
   family = Family.of(tubes)
   steps = worksheet.steps_for(Plan { ..plan, family })
-  if steps[first..end].any(step => step.recipe.make != setting.make) {
+  if steps[first..end].any(
+    it => it.recipe.make != setting.make or it.recipe.mix != it.tube.preset?.mix
+  ) {
     fail Unreadable {
       reason: "Tubes of {volume_text(setting.make)} are too small for the Volume of each, the Transfer and the unusable remainder. Use a larger Transfer.",
     }

@@ -89,6 +89,20 @@ pub spec fn makes_what_was_asked(recipe: Recipe, tube: Tube) -> Bool {
     and 200 * (recipe.mix.transfer + recipe.mix.diluent) <= 201 * recipe.make
 }
 
+// An unticked tube has the volumes that its series set for just as long as they're enough, unless
+// it's been given another concentration, strength of parent or least volume.
+pub spec fn keeps_its_preset(recipe: Recipe, tube: Tube, source: Int) -> Bool {
+  preset = tube.preset else return true
+  if tube.made is not none or tube.at_least != preset.make { return true }
+  if tube.concentration != preset.concentration or source != preset.source { return true }
+
+  if tube.own_use + recipe.for_children + recipe.remainder <= preset.make {
+    recipe.make == preset.make and recipe.mix == preset.mix
+  } else {
+    recipe.make > preset.make
+  }
+}
+
 // The stock to have ready is within 0.5% of what's needed, so a shortage is no false alarm.
 pub spec fn is_just_enough_stock(recipe: Recipe, tube: Tube) -> Bool {
   200 * recipe.make <= 201 * (tube.own_use + recipe.for_children + recipe.remainder)
@@ -138,6 +152,9 @@ pub fn work_back(family: Family, vessels: [Vessel]) -> List<Recipe> {
   claim every i, tube in family.tubes { passes_over_no_vessel(result[i], tube, vessels) }
   claim every i in 1..result.size { makes_what_was_asked(result[i], family.tubes[i]) }
   claim is_just_enough_stock(result[stock], family.tubes[stock])
+  claim every i in 1..result.size {
+    keeps_its_preset(result[i], family.tubes[i], family.parent_of(i).concentration)
+  }
 
   claim every i in 1..result.size { fits_its_vessel(result[i], family.tubes[i], vessels) }
   claim every i in 1..result.size {
@@ -208,7 +225,7 @@ fn recipe_for(tube: Tube, source: Concentration, drawn: Int, vessels: [Vessel]) 
   claim is_enough_or_made(result, tube, drawn, vessels) and result.mix.transfer >= 0
   claim is_true_to_label(result.mix, tube.concentration, source)
   claim fits_its_vessel(result, tube, vessels) and passes_over_no_vessel(result, tube, vessels)
-  claim makes_what_was_asked(result, tube)
+  claim makes_what_was_asked(result, tube) and keeps_its_preset(result, tube, source)
 
   for_children = tube.lost + drawn
   if tube.made is some(record) { return made_recipe(tube, record, for_children, vessels) }

@@ -160,6 +160,11 @@ pub fn steps_for(plan: Plan) -> List<Step> {
     )
   }
 
+  // A series keeps its pipette setting for as long as its tubes hold enough.
+  claim every i in 1..result.size {
+    volumes.keeps_its_preset(result[i].recipe, family.tubes[i], family.parent_of(i).concentration)
+  }
+
   recipes = volumes.work_back(plan.family, plan.kit.vessels)
   unserved = shortages.unserved(plan.family, recipes)
   var steps: List<Step> = [stock_step(plan, recipes[stock])]
