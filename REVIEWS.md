@@ -60,3 +60,73 @@ I left out the gaps that the owner has already ruled on (9ecab79).
 - Files that are empty, cut short or tampered with. Open with Cancel, Replace and Undo. A damaged
   save, and full storage. Odd names in the download.
 - A 199-tube series, and lists of 150 and 199 tubes. The slowest Fix all took 2 s.
+
+## 2027-01-09, of 64dc884
+
+I drove the released page in Chromium, where the review above hadn't, and found two bugs. Both come
+from a double click. I saw no wrong arithmetic, lost plan or panic. The code hasn't changed since that
+review, so its bug and its questions still stand.
+
+Every case here starts with a new plan from Dye at 1 mM, with PBS and the usual equipment.
+
+### Bugs
+
+**1. A double click on a made tube's name changes what it was made as, and hides its shortage.**
+
+1. Add Ann from Dye, 160 µL at 100 µM. Tick it, as 162 µL of PBS and 18 µL of Dye.
+2. Add Bo from Ann, 380 µL at 50 µM. Both bench lines rightly say "Ann is 200 µL short."
+3. On the bench list, double-click the words "Ann, 100 µM", as you would to copy them.
+
+The right answer: Ann still holds 180 µL, and both warnings stay. Nobody has mixed anything, Ann is
+ticked before and after, and README.md says that a ticked tube keeps its volumes.
+
+What it did: Ann was still ticked, but as 342 µL of PBS and 38 µL of Dye. Both warnings went, with no
+notice, and the plan said "Ready". The list and the download send you to draw 200 µL from a tube that
+really holds 180 µL. It takes two Undos to get the true record back, and after a reload it's gone.
+
+A double click on the box does the same. It also forgets a spill: with both tubes added first, tick
+both and press Make again on Bo. Ann is 200 µL short until you double-click its name.
+
+README.md does describe an untick and then a tick that have this effect. I count it as a bug since a
+double click on a name doesn't ask for those, and the page already guards Remove, and Make again on a
+bench line, against one.
+
+**2. A double click on a suggestion also takes one that you never saw.** This one is small.
+
+Add Ann from Dye, 180 µL at 1 µM, and double-click "Make 2 mL instead". I tried windows of 1280, 1400
+and 1920 pixels.
+
+The right answer: Ann makes 2 mL from 2 µL of Dye, as the button says, and one Undo takes that back.
+
+What it did: it also inserted an intermediate at 100 µM, which wasn't on offer before the click. Ann
+took 20 µL of that, and the stock's need was 40 µL and not 22 µL. One Undo took back only the
+intermediate. The mixes were still right.
+
+### For the owner to decide
+
+- **Should a tube's unknown error hide its children's?** Add Ann from Dye, 980 µL at 1 µM, and Bo from
+  Ann, 180 µL at 10 nM. Ann's 1.1 µL is flagged. Measure it with a borrowed pipette, tick Ann, and then
+  list that pipette (0.2 to 1.5 µL, 1%). The page says "Ready", and Bo's error is "unknown" with no
+  warning. Yet Bo's own step is ±10%, twice the limit. With Ann unticked, Bo is flagged at ±10.7%.
+- **Should "Best parent" and Fix all spare a short stock?** With 120 µL on hand, add Ann, 100 µL at
+  100 µM, with a "Make at least" of 1 mL, and tick it. Add Bo, 180 µL at 50 µM, from "Best parent". It
+  goes under Dye, which is then 10 µL short. Fix all says "No simple change helps", and the advice is
+  to ask for less or get more stock. But Ann has 880 µL spare, and making Bo from Ann clears the flag.
+- **Should a pasted line with a comma inside its number be refused?** If the name is left out,
+  `0,5 uM, 200` adds a tube called "0" at 5 µM, and `1,500 nM, 200` one called "1" at 500 nM. Such a
+  line isn't in the form that the dialog asks for, but README.md says that commas are refused.
+
+### What I tried
+
+- 40 random mornings of up to 30 steps, on all four kinds of concentration, with random pipettes,
+  vessels, limits and On hand. They had ticks, Make again, suggestions, moves by keyboard, Undo and
+  reloads. After each step I checked the download against a separate count of what's in each real
+  tube, and a separate sum of the likely error. They always agreed.
+- Printing to PDF, with long names for tubes, pipettes and the diluent, over several pages and from
+  dark mode. A tall row can split between pages, but I saw nothing cut off. The bench list on a phone
+  and a tablet.
+- Coming Back to the page, and waking a frozen tab, after an edit in another tab. Ctrl+Z in a field
+  and in a dialog. Folded branches. Opening the same file twice.
+- Odd percentages and pasted lines. Concentrations of 16 digits, the whole range from strongest to
+  weakest, and a chain of 200 tubes of 10 L.
+- About 190 tubes with ticks and a short stock. A panel's advice took 0.3 s at most, and Fix all 2 s.
