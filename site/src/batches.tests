@@ -1,10 +1,8 @@
 import csv
 import test_tabs { BrowserTab, css, role }
-import ./helpers { plan_from }
 import ./page_helpers {
-  add, column, left_in, open_plan, open_sample, open_text, outline_of, set, tube_row,
+  add, column, left_in, open_dye, open_sample, open_text, outline_of, set, tube_row,
 }
-import ./plan { Plan }
 
 with test_tabs
 
@@ -53,7 +51,7 @@ test "a dialog that's canceled adds nothing, and starts afresh" {
 
 // Starts from Dye alone, and asks for a series named Std.
 fn ask_for_series(count: Str, own_use: Str, factor: Str, transfer: Str) -> BrowserTab {
-  tab = open_plan(Plan { ..plan_from(["Dye, 1 mM"]), diluent: "PBS" })
+  tab = open_dye()
   tab.click("Add a series")
   expect tab.value("Transfer") == ""
   tab.type("Series name", "Std")
