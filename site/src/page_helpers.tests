@@ -33,6 +33,13 @@ pub fn troubled_plan() -> Plan {
   Plan { ..plan, diluent: "PBS", stock_on_hand: volume("50") }
 }
 
+// Ann is still imprecise after its first suggestion, and then has another.
+pub fn twice_fixable_plan() -> Plan {
+  var plan = plan_from(["Dye, 10 mM", "  Ann, 100 nM, 1480"])
+  plan.kit.error_limit = 2
+  plan
+}
+
 pub const anns_warnings: List<Text> = [
   "The transfer of 0.3 µL is too small for any of your pipettes.",
   "The 300 mL of PBS is too large for any of your pipettes. It would take 12 equal fills of the 25 mL pipette.",
