@@ -13,7 +13,9 @@ pub fn open_plan(plan: Plan) -> BrowserTab {
 
 pub fn open_lines(lines: [Str]) -> BrowserTab { open_plan(plan_from(lines)) }
 
-pub fn open_dye() -> BrowserTab { open_plan(Plan { ..plan_from(["Dye, 1 mM"]), diluent: "PBS" }) }
+pub fn open_dye() -> BrowserTab {
+  open_plan(Plan { ..plan_from(["Dye, 1 mM"]), diluent: "PBS" })
+}
 
 // Cy's transfer is too small, and the others are fine.
 pub fn open_sample() -> BrowserTab {
