@@ -1,4 +1,5 @@
 // Plans a morning's dilutions. This is the frame round the three screens.
+import browser
 import icons { Icon }
 import widgets/dialog
 import widgets/shortcuts
@@ -6,6 +7,7 @@ import widgets/tabs
 import widgets/toasts
 import widgets/tooltips
 import ./bench { Bench }
+import ./clicks
 import ./equipment { Equipment }
 import ./help { Action, Help }
 import ./plan_files { PlanButtons }
@@ -35,7 +37,10 @@ fn run(command: Action) {
 view Page() {
   var listener = shortcuts.Listener()
 
-  <div on.keydown={if @listener.press(event, help.commands) is some(command) { run(command) }}>
+  <div
+    on.mount={clicks.drop_second_clicks(element)}
+    on.keydown={if @listener.press(event, help.commands) is some(command) { run(command) }}
+  >
     <TopBar/>
     <main>
       if store.is_unreadable {
@@ -72,10 +77,10 @@ view TopBar() {
     </tabs.Tabs>
     <div class="tools files"><PlanButtons on.switch={@screen = :plan}/></div>
     <div class="tools">
-      <Tool label="Undo" disabled={not store.can_undo} on.click={run(:undo)}>
+      <Tool label="Undo" data-every-click="" disabled={not store.can_undo} on.click={run(:undo)}>
         <Icon name={icons.undo_2}/>
       </Tool>
-      <Tool label="Redo" disabled={not store.can_redo} on.click={run(:redo)}>
+      <Tool label="Redo" data-every-click="" disabled={not store.can_redo} on.click={run(:redo)}>
         <Icon name={icons.redo_2}/>
       </Tool>
       <Tool label="Help" on.click={run(:help)}><Icon name={icons.info}/></Tool>

@@ -129,12 +129,11 @@ view Cell(line: Line, field: Str) {
     </div>
     "makes" => <div>
       <div class="amount">{line.makes}</div>
-      // The rows may shift, and the second half of a double click mustn't throw away another tube.
       if line.is_made {
         <button
           class="small again"
           aria-describedby="name-{line.number}"
-          on.click={if event.click_count < 2 { make_again(line.number) }}
+          on.click={make_again(line.number)}
         >
           "Make again"
         </button>

@@ -1,4 +1,3 @@
-// These try every control that a screen shows, so they cover those that are added later too.
 import json
 import test_tabs { BoundingBox, BrowserTab, css }
 import ./helpers { plan_from, with_ticks, with_tube }
@@ -64,6 +63,7 @@ fn plan_after(tab: BrowserTab, area: Str, box: BoundingBox, is_double: Bool) -> 
   tab.stored(:local, "plan")
 }
 
+// It finds the controls by itself, so it covers those that are added later too.
 test "a double click on any control leaves the plan as one click does" {
   set_time_limit(180s)
   scene = each(Scene.all)
@@ -89,4 +89,14 @@ test "no words on the bench list change the plan when they're clicked" {
   for box in tab.bounding_boxes(css("tbody :is(strong, small, span, .amount)")) {
     expect plan_after(tab, "main", box, is_double: false) == start
   }
+}
+
+test "a double click on Undo or Redo is two steps" {
+  set_time_limit(120s)
+  tab = open_scene(:bench)
+  for number in [2, 3] { tab.click("Made tube {number}") }
+  tab.double_click("Undo")
+  expect tab.is_visible("1 of 3 made")
+  tab.double_click("Redo")
+  expect tab.is_visible("3 of 3 made")
 }

@@ -114,19 +114,13 @@ view Rack(title: Str, add_label: Str, children: view(), on.add) {
   </section>
 }
 
-// The next item slides under the pointer, and the second half of a double click mustn't remove it.
 view Item(name: Str, children: view(), on.edit, on.remove) {
   <li>
     <div class="details"><strong>{name}</strong> children()</div>
     <button class="ghost icon" aria-label="Change {name}" data-tip="Change" on.click={on.edit()}>
       <Icon name={icons.pencil}/>
     </button>
-    <button
-      class="ghost icon"
-      aria-label="Remove {name}"
-      data-tip="Remove"
-      on.click={if event.click_count < 2 { on.remove() }}
-    >
+    <button class="ghost icon" aria-label="Remove {name}" data-tip="Remove" on.click={on.remove()}>
       <Icon name={icons.trash_2}/>
     </button>
   </li>

@@ -37,13 +37,12 @@ pub view Inspector() {
         <h2>{@step.tube.name}</h2>
         <p>{wording.origin_text(store.plan.family, @at)}</p>
       </hgroup>
-      // The parent is selected next, and the second half of a double click mustn't remove it too.
       if @at != stock {
         <button
           class="ghost icon"
           aria-label="Remove tube"
           data-tip="Remove tube"
-          on.click={if event.click_count < 2 { remove_selected() }}
+          on.click={remove_selected()}
         >
           <Icon name={icons.trash_2}/>
         </button>

@@ -49,7 +49,12 @@ pub view Outline() {
     on.select: store.select_and_reveal(value.to_int() else return),
   )
 
-  <div class="outline" style.--extra-width="{store.steps.map(extra_width).max() else 0}px">
+  // A click here only selects or folds, and never changes the plan.
+  <div
+    class="outline"
+    data-every-click=""
+    style.--extra-width="{store.steps.map(extra_width).max() else 0}px"
+  >
     <div class="outline-head" aria-hidden="true">
       <span class="name">"Tube"</span>
       <span class="figure">"Strength"</span>
