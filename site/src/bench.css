@@ -24,7 +24,7 @@
 .footnote { margin: 0; color: var(--muted-foreground); font-size: 0.85rem }
 
 .labeled input { flex: none; width: 1.25rem; height: 1.25rem; margin: 0 }
-label.labeled { font-weight: 400 }
+.labeled:has(input) { font-weight: 400 }
 
 .bench :global(tr):has(.made) {
   --row-background: color-mix(in srgb, var(--good) 10%, var(--background));

@@ -105,7 +105,8 @@ view Supplies() {
 
 view Cell(line: Line, field: Str) {
   match field {
-    "tube" => <label class="labeled" class.made={line.is_made}>
+    // It isn't a label, since a click on the words, as to copy them, mustn't tick or untick.
+    "tube" => <div class="labeled" class.made={line.is_made}>
       <input
         type="checkbox"
         id="made-{line.number}"
@@ -121,7 +122,7 @@ view Cell(line: Line, field: Str) {
           <small class="warnings"><Icon name={icons.triangle_alert}/>{line.warnings}</small>
         }
       </div>
-    </label>
+    </div>
     "diluent" => <Figure main={line.diluent} note={line.diluent_tool}/>
     "transfer" => <Figure main={line.transfer} note={line.transfer_tool}/>
     "source" => <div class="labeled">
