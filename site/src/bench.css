@@ -39,6 +39,11 @@
   :not(.labeled) > .figure { display: flex; align-items: baseline; gap: 0.5rem }
 }
 
+/* It's ticked with gloves on. */
+@media screen and (any-pointer: coarse) {
+  .labeled input { width: 44px; height: 44px }
+}
+
 @media print {
   .large { font-size: 1.15em }
   .supplies dd { font-size: 1.1rem; line-height: 1.5rem }

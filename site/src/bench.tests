@@ -1,5 +1,6 @@
 import csv
-import test_tabs { css }
+import json
+import test_tabs { css, open_blank_tab }
 import ./helpers { plan_from, volume }
 import ./page_helpers {
   anns_warnings, enter, open_lines, open_plan, open_sample, troubled_plan, tube_row,
@@ -134,4 +135,21 @@ test "the last column fits on a sheet of paper, however long a name is" {
   tab.set_printing(true)
   cell = tab.bounding_box(css("tbody td:last-child"))
   expect tab.has_text(css("tbody td:last-child"), "±1.6%") and cell.x + cell.width <= 700.0
+}
+
+test "on a touch screen, each box is a target of 44 pixels each way" {
+  set_time_limit(120s)
+  tab = open_blank_tab()
+  tab.add_touch_screen()
+  tab.visit("/")
+  tab.store(:local, "plan", json.encode(troubled_plan()))
+  tab.reload()
+  tab.resize(each(360, 1024), 900)
+  tab.tap("Bench list")
+  boxes = tab.bounding_boxes(css("[type=checkbox]"))
+  expect boxes.size == 5 and boxes.all(it => it.width >= 44.0 and it.height >= 44.0)
+  expect not tab.overflows_horizontally(css("html"))
+  tab.finger_down("Made tube 1", 2.0, 42.0)
+  tab.finger_up()
+  expect tab.is_checked("Made tube 1")
 }
