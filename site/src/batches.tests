@@ -21,6 +21,19 @@ test "a pasted list is added whole or not at all, as one step to undo" {
   expect outline_of(tab) == "Dye .Ann ..Bo .Cy"
 }
 
+test "a pasted decimal comma keeps the dialog open, with its line named and nothing added" {
+  set_time_limit(120s)
+  tab = open_dye()
+  tab.click("Paste a list")
+  tab.type("Tubes to add", "Ann, 50 uM, 200\n0,5 uM, 200")
+  tab.click("Add tubes")
+  expect tab.texts(role(:alert))
+    == ["Line 2: Use a point for decimals, or a space after the comma if that was a name."]
+  expect tab.count(role(:dialog)) == 1
+  tab.click("Cancel")
+  expect outline_of(tab) == "Dye" and tab.is_disabled("Undo")
+}
+
 test "a series hangs from the selected tube, and each of its tubes holds enough for the next" {
   set_time_limit(120s)
   tab = open_sample()

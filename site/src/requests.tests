@@ -145,3 +145,25 @@ test "Best parent may use a series' spare, but doesn't change its volumes" {
   expect sketch(full.family) == "Dye .Std 1 ..Std 2 .Bo"
   expect sketch(remedies.fix_all(full)) == "Dye .Std 1 ..Std 2 ...Bo"
 }
+
+test "a comma in a line's first number isn't taken for the end of a name" {
+  for line in ["0,5 uM, 200", "1,500 nM, 200", "1,50 uM,200", " 0,5 uM, 200", "0,5 uM"] {
+    expect read_list("Ann, 50 uM, 200\n{line}", :molar) fails Unreadable {
+      reason: "Line 2: Use a point for decimals, or a space after the comma if that was a name.",
+    }
+  }
+}
+
+test "any other name may come before a comma" {
+  for (line, name, strength) in [
+    ("1, 50 uM, 200", "1", "50 uM"),
+    ("1\t50 uM\t200", "1", "50 uM"),
+    ("1,5\t50 uM\t200", "1,5", "50 uM"),
+    ("A1,50 uM,200", "A1", "50 uM"),
+    (",50 uM,200", "", "50 uM"),
+    ("Ann 0,5 uM, 200", "Ann 0", "5 uM"),
+  ] {
+    expect read_list(line, :molar)
+      == [Request { name, concentration: molar(strength), own_use: volume("200") }]
+  }
+}
