@@ -167,3 +167,32 @@ test "any other name may come before a comma" {
       == [Request { name, concentration: molar(strength), own_use: volume("200") }]
   }
 }
+
+// A number as people write it, with this between two runs of digits.
+table Mark | text: Str {
+  nothing  | ""
+  point    | "."
+  comma    | ","
+}
+
+data Numeral { before: u16, mark: Mark, after: u8 } where after > 0
+
+fn Numeral.text(self) -> Text { "{@before}{@mark.text}{@after}" }
+
+test "a pasted line is read just as it was meant, and is refused if a number has a comma" (
+  strength: Numeral,
+  need: Numeral,
+) {
+  (name, gap) = (each("", "Ann", "A1", "12"), each(", ", ",", "\t"))
+  (strength_text, need_text) = ("{strength.text()} nM", "{need.text()} nL")
+  line = [name, strength_text, need_text].filter(it => not it.is_empty()).join(gap)
+
+  // Nobody could tell "12,5 nM" from a number.
+  is_unclear = name.is_empty() or (name == "12" and gap == ",")
+  if is_unclear or strength.mark == :comma or need.mark == :comma {
+    expect read_list(line, :molar) fails Unreadable { .. }
+  } else {
+    expect read_list(line, :molar)
+      == [Request { name, concentration: molar(strength_text), own_use: volume(need_text) }]
+  }
+}
