@@ -91,10 +91,25 @@ pub fn read_list(text: Str, scale: Scale) -> List<Request> {
 }
 
 fn read_line(line: Str, scale: Scale) -> Request {
+  if not line.has('\t') and starts_with_split_number(line) {
+    fail Unreadable {
+      reason: "Use a point for decimals, or a space after the comma if that was a name.",
+    }
+  }
+
   cells = if line.has('\t') { line.split('\t').list() } else { line.split(',').list() }
   [name, concentration, own_use] = cells
     else fail Unreadable { reason: "Give a name, a concentration and a volume, and no more." }
   read_request(name, concentration, own_use, scale)
+}
+
+// As in "0,5 uM, 200", which would otherwise be a tube called "0" at ten times the strength.
+fn starts_with_split_number(line: Str) -> Bool {
+  (before, some(after)) = line.cut(',') else return false
+  name = unicode.trim(before)
+  not name.is_empty()
+    and name.bytes.all(it => it.is_digit())
+    and after.bytes.first()?.is_digit() == true
 }
 
 // The strongest go in first, so that the others can be made from them.
