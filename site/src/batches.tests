@@ -63,12 +63,18 @@ test "a dialog that's canceled adds nothing, and starts afresh" {
 }
 
 // Starts from Dye alone, and asks for a series named Std.
-fn ask_for_series(count: Str, own_use: Str, factor: Str, transfer: Str) -> BrowserTab {
+fn ask_for_series(
+  count: Str,
+  own_use: Str,
+  factor: Str,
+  transfer: Str,
+  first: Str = "100 uM",
+) -> BrowserTab {
   tab = open_dye()
   tab.click("Add a series")
   expect tab.value("Transfer") == ""
   tab.type("Series name", "Std")
-  tab.type("First concentration", "100 uM")
+  tab.type("First concentration", first)
   tab.type("Number of tubes", count)
   tab.type("Volume of each", own_use)
   tab.type("Dilution factor", factor)
@@ -194,4 +200,52 @@ test "a Transfer that no pipette can measure is added, and flagged" {
   tab = ask_for_series("2", "500", "1000", "1")
   expect mixes(tab) == ["900 µL + 100 µL", "999 µL + 1 µL"]
   expect column(tab, "name") == ["Dye", "Std 1", "Std 2 Transfer too small"]
+}
+
+// Each step's warnings, which have to be the same in the download, on paper and on the screen.
+fn warnings(tab: BrowserTab) -> List<Text> {
+  tab.click("Bench list")
+  tab.click("Download CSV")
+  file = tab.downloads().last() else panic("it has just been downloaded")
+  listed = csv.rows(file.text(), ',')[1..].map(row => row[15])
+  for is_printing in [true, false] {
+    tab.set_printing(is_printing)
+    for i, it in listed {
+      expect tab.texts(css("tbody tr:nth-child({i + 1}) .warnings")).join("") == it
+    }
+  }
+
+  tab.click("Plan")
+  listed
+}
+
+test "the bench list says which tubes have grown off their series' setting, and that's no flag" {
+  set_time_limit(120s)
+  off = "Off its series' setting of 200 µL into 200 µL of PBS."
+  tab = ask_for_series("4", "150", "2", "200", first: "200 uM")
+  set(tab, "Std 4", "Volume needed", "500")
+  expect column(tab, "transfer")[2..] == ["200 µL", "215 µL", "260 µL"]
+  expect warnings(tab) == ["", "", off, off]
+  tab.reload()
+  expect warnings(tab) == ["", "", off, off]
+  expect tab.is_visible("Ready. Every volume is within a pipette's range.")
+
+  set(tab, "Std 4", "Make at least", "")
+  expect warnings(tab) == ["", "", off, ""]
+  tab.click("Undo")
+  set(tab, "Std 4", "Volume needed", "150")
+  expect warnings(tab) == ["", "", "", ""]
+}
+
+test "the bench list says which tubes Fix all took off their setting, until they're ticked" {
+  set_time_limit(120s)
+  off = "Off its series' setting of 150 µL into 300 µL of PBS."
+  tab = ask_for_series("6", "200", "3", "150")
+  tab.click("Fix all")
+  expect outline_of(tab) == "Dye .Std 1 ..Std 2 ...Std 3 ....Std 4 ...Std 5 ....Std 6"
+  expect column(tab, "transfer")[5..] == ["16.67 µL", "199.9 µL"]
+  expect warnings(tab) == ["", "", "", "", off, off]
+  tab.click("Bench list")
+  for number in [1, 2, 5] { tab.click("Made tube {number}") }
+  expect warnings(tab) == ["", "", "", "", "", off]
 }

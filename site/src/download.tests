@@ -1,4 +1,4 @@
-import ./helpers { draw_plan, molar, plan_from, volume, with_ticks }
+import ./helpers { draw_plan, even_series, molar, plan_from, volume, with_need, with_ticks }
 import ./units
 
 fn read_back(plan: Plan) -> List<Text> { csv.rows(as_csv(plan), ',').map(row => row.join("|")) }
@@ -40,6 +40,12 @@ test "the last column says which tubes are made" {
   plan = with_ticks(plan_from(["Dye, 1 mM", "  Ann, 100 uM, 980", "  Bo, 100 uM, 980"]), [2])
   expect csv.rows(as_csv(Plan { ..plan, stock_on_hand: 0 }), ',').map(row => row[16])
     == ["Made", "", "", "yes"]
+}
+
+test "a series' setting is named after a tube's other warnings" {
+  plan = Plan { ..with_need(even_series(2, "500", "1000", "1"), 2, "1 mL"), diluent: "PBS" }
+  expect csv.rows(as_csv(plan), ',')[2][15]
+    == "The transfer of 1.1 µL is too small for any of your pipettes. Off its series' setting of 1 µL into 999 µL of PBS."
 }
 
 test "a name with commas, quotes and a line break keeps to its cell" {
