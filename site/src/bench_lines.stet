@@ -1,6 +1,6 @@
 // The bench list in words, for the screen, the printer and a spreadsheet alike.
 import fields
-import ./family { stock }
+import ./family { Tube, stock }
 import ./plan { Plan }
 import ./units { volume_text }
 import ./wording
@@ -46,12 +46,26 @@ spec fn describes(line: Line, step: Step, parent: Step, plan: Plan) -> Bool {
     and line.is_made == (step.tube.made is not none)
 }
 
-// Every flag is spelled out, and a step that has none gets no warning.
+// Every flag is spelled out, and then a setting that the tube has left. A step that has neither
+// gets no warning.
 spec fn warns_of_all(warnings: Str, step: Step, plan: Plan) -> Bool {
-  warnings.is_empty() == step.flags.is_empty()
+  warnings.is_empty() == (step.flags.is_empty() and not is_off_its_setting(step))
+    and (not is_off_its_setting(step) or names_setting(warnings, step.tube, plan))
     and every flag in step.flags { warnings.contains(wording.flag_sentence(flag, step, plan)) }
     and (not step.flags.has(:transfer_out_of_range)
       or warns_of_transfer(warnings, step.recipe.mix.transfer))
+}
+
+// It's still to be made and still in its series, but not with the volumes that the series gave it.
+pub spec fn is_off_its_setting(step: Step) -> Bool {
+  preset = step.tube.preset else return false
+  step.tube.made is none and step.tube.at_least > 0 and step.recipe.mix != preset.mix
+}
+
+pub spec fn names_setting(warnings: [u8], tube: Tube, plan: Plan) -> Bool {
+  preset = tube.preset else return false
+  (transfer, diluent) = (volume_text(preset.mix.transfer), volume_text(preset.mix.diluent))
+  warnings.ends_with("Off its series' setting of {transfer} into {diluent} of {plan.diluent}.")
 }
 
 // An out-of-range transfer is named, whatever else is wrong with the tube.

@@ -69,6 +69,13 @@ fn rows_for(plan: Plan) -> List<List<Text>> {
     }
   }
 
+  // They're told of each tube of a series that its one pipette setting would mix wrong.
+  claim every i in 1..shown.size {
+    if bench_lines.is_off_its_setting(shown[i]) {
+      bench_lines.names_setting(cell(result[first + i - 1], "Warnings"), shown[i].tube, plan)
+    }
+  }
+
   // They're sent to the tube's own parent, which has been made by then.
   claim every i in 1..shown.size {
     parent = plan.family.parents[i]

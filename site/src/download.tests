@@ -1,4 +1,7 @@
-import ./helpers { draw_plan, even_series, molar, plan_from, volume, with_need, with_ticks }
+import random
+import ./helpers {
+  disturb, draw_series, draw_plan, even_series, molar, plan_from, volume, with_need, with_ticks,
+}
 import ./units
 
 fn read_back(plan: Plan) -> List<Text> { csv.rows(as_csv(plan), ',').map(row => row.join("|")) }
@@ -99,6 +102,25 @@ test "whoever follows the download is warned of all that goes wrong" (seed: u32)
   expect held.size == tubes.size
   for i, tube in tubes {
     expect held[i] >= tube.own_use + (tube.remainder else 0) or (i == stock and is_short)
+  }
+}
+
+// It goes by the first download, and so would notice an edit that forgot the series' volumes.
+test "a series' tube has the volumes that it was added with, or else its row names them" (
+  seed: u32,
+) {
+  var rng = random.new(seed)
+  added = draw_series(edit rng)
+  plan = disturb(added, edit rng)
+  given = Map.of(csv.rows(as_csv(added), ',')[1..], row => (row[1], (row[7], row[5])))
+  for i, row in csv.rows(as_csv(plan), ',')[1..] {
+    tube = plan.family.tubes[i + 1]
+    (transfer, diluent) = given.get(tube.name) else continue
+    if tube.made is not none or tube.at_least == 0 or (row[7] == transfer and row[5] == diluent) {
+      expect not row[15].contains("series")
+    } else {
+      expect row[15].ends_with("Off its series' setting of {transfer} into {diluent} of diluent.")
+    }
   }
 }
 

@@ -5,6 +5,7 @@ import ./family { Family, Tube }
 import ./kit { Kit, Pipette, Vessel }
 import ./plan { Plan }
 import ./rack
+import ./remedies
 import ./requests
 import ./units
 import ./wording
@@ -224,4 +225,37 @@ pub fn draw_started_plan(seed: u32, count: Size) -> Plan {
   }
 
   plan
+}
+
+// A few edits, ticks and presses of Fix all, such as may take a series off its setting.
+pub fn disturb(plan: Plan, edit rng: random.Rng) -> Plan {
+  var next = copy plan
+  for _ in 0..1 + rng.below(4) {
+    family = copy next.family
+    at = 1 + rng.below(family.tubes.size - 1)
+    tube = family.tubes[at]
+    amount = rng.below(60) * 10 * units.microliter
+
+    // One that's refused is passed over.
+    next.family = match rng.below(10) {
+      0 => edits.update(family, at, Tube { ..tube, at_least: 0 })
+      1 => edits.update(family, at, Tube { ..tube, at_least: amount })
+      2 => edits.update(family, at, Tube { ..tube, concentration: tube.concentration * 9 / 10 })
+      3 => edits.move(family, at, rng.below(at))
+      4 => if family.tubes.size > 2 { edits.remove(family, at) } else { continue }
+      5 => if tube.made is none { rack.tick(next, at) } else { rack.make_again(family, at) }
+      6 => remedies.fix_all(next)
+      else => edits.update(family, at, Tube { ..tube, own_use: amount })
+    } catch _ {
+      continue
+    }
+  }
+
+  next
+}
+
+// Dye at 1 mM, and a series named Std that has a Transfer.
+pub fn draw_series(edit rng: random.Rng) -> Plan {
+  (factor, transfer) = [("2", "200"), ("3", "150"), ("10", "40"), ("1.5", "500")][rng.below(4)]
+  even_series(2 + rng.below(5), "150", factor, transfer) catch _ { panic("each holds enough") }
 }
