@@ -120,7 +120,9 @@ fn line_for(plan: Plan, steps: [Step], number: Size) -> Line {
 fn warnings_for(step: Step, plan: Plan) -> Text {
   claim warns_of_all(result, step, plan)
 
-  step.flags.map(flag => wording.flag_sentence(flag, step, plan)).join(" ")
+  var sentences = step.flags.map(flag => wording.flag_sentence(flag, step, plan))
+  if wording.off_setting_text(step, plan) is some(note) { sentences.push(note) }
+  sentences.join(" ")
 }
 
 // Such as "4 × 5 mL tube", for each kind of vessel that's used.

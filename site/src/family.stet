@@ -134,6 +134,9 @@ pub fn Tube.taken_from_parent(self) -> Int {
   if @made is some(record) and not record.is_from_old_parent { record.mix.transfer } else { 0 }
 }
 
+// A tube that was added with a Transfer only leaves its series when "Make at least" is cleared.
+pub fn Tube.is_in_series(self) -> Bool { @preset is not none and @at_least > 0 }
+
 // What its series has it mixed from, if that still gives its least volume at its concentration.
 pub fn Tube.preset_mix(self, source: Concentration) -> Mix? {
   preset = try @preset

@@ -75,6 +75,16 @@ fn shortfall_text(name: Str, step: Step) -> Text {
   "{name} is {volume_text(step.shortfall)} short."
 }
 
+// For a tube that's still to be made, if its series' pipette setting would now mix it wrong.
+pub fn off_setting_text(step: Step, plan: Plan) -> Text? {
+  set = try step.tube.preset?.mix
+  if not step.tube.is_in_series() or step.tube.made is not none or step.recipe.mix == set {
+    return none
+  }
+
+  "Off its series' setting of {volume_text(set.transfer)} into {volume_text(set.diluent)} of {plan.diluent}."
+}
+
 // For the bench list, where the stock has no line of its own to carry the warning.
 pub fn shortage_text(source: Step, plan: Plan) -> Text {
   "There isn't enough stock. {flag_sentence(:stock_short, source, plan)}"
