@@ -249,3 +249,22 @@ test "the bench list says which tubes Fix all took off their setting, until they
   for number in [1, 2, 5] { tab.click("Made tube {number}") }
   expect warnings(tab) == ["", "", "", "", "", off]
 }
+
+test "Best parent and a pasted list leave a grown tube alone, so it can go back to its setting" {
+  set_time_limit(120s)
+  tab = ask_for_series("4", "150", "2", "200")
+  set(tab, "Std 1", "Volume needed", "200")
+  expect mixes(tab)[0] == "378 µL + 42 µL"
+  expect warnings(tab)[0] == "Off its series' setting of 40 µL into 360 µL of PBS."
+
+  add(tab, "Bo", "10 uM", "160", "Best parent")
+  expect column(tab, "make")[1..5] == ["420 µL", "400 µL", "400 µL", "400 µL"]
+  tab.click("Paste a list")
+  tab.type("Tubes to add", "Cy, 10 uM, 160")
+  tab.click("Add tubes")
+  expect column(tab, "make")[1..5] == ["420 µL", "400 µL", "400 µL", "400 µL"]
+  expect outline_of(tab) == "Dye .Std 1 ..Std 2 ...Std 3 ....Std 4 .....Bo .Cy"
+
+  set(tab, "Std 1", "Volume needed", "150")
+  expect mixes(tab)[..4] == standard_mixes(4) and warnings(tab)[..4] == ["", "", "", ""]
+}

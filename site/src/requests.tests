@@ -146,6 +146,21 @@ test "Best parent may use a series' spare, but doesn't change its volumes" {
   expect sketch(remedies.fix_all(full)) == "Dye .Std 1 ..Std 2 ...Bo"
 }
 
+test "Best parent may use a grown tube's spare, and may grow a tube that has left its series" {
+  // Std 2 has grown to 1.1 mL, with 79 µL to spare, and Std 1 to 1.1 mL, with 80 µL.
+  plan = with_need(even_series(2, "450", "2", "500"), 2, "1001")
+  request = read_request("Bo", "1 uM", "960", :molar)
+  family = add_anywhere(plan, request)
+  expect sketch(family) == "Dye .Std 1 ..Std 2 ...Bo"
+  expect volumes_of(Plan { ..plan, family })[..2] == volumes_of(plan)
+
+  // Std 1 makes just the 970 µL that it needs, and Std 2 has nothing spare.
+  var left = with_need(even_series(2, "450", "2", "500"), 2, "980")
+  left.family = edits.update(left.family, 1, Tube { ..left.family.tubes[1], at_least: 0 })
+  grown = Plan { ..left, family: add_anywhere(left, request) }
+  expect volumes_of(grown)[..2] == ["980 µL = 882 µL + 98 µL", "1 mL = 500 µL + 500 µL"]
+}
+
 test "a comma in a line's first number isn't taken for the end of a name" {
   for line in ["0,5 uM, 200", "1,500 nM, 200", "1,50 uM,200", " 0,5 uM, 200", "0,5 uM"] {
     expect read_list("Ann, 50 uM, 200\n{line}", :molar) fails Unreadable {
