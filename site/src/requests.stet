@@ -32,6 +32,18 @@ pub fn add_under(family: Family, parent: Size, request: Request) -> Family {
   })
 }
 
+// Each tube that's in a series is still there with the volumes that it had, whatever those were.
+spec fn leaves_series_alone(before: [Step], after: [Step]) -> Bool {
+  every i in 1..before.size {
+    was = before[i]
+    was.tube.preset is none or was.tube.at_least == 0 or any now in after {
+      now.tube.id == was.tube.id
+        and now.recipe.make == was.recipe.make
+        and now.recipe.mix == was.recipe.mix
+    }
+  }
+}
+
 // Makes the tube from the stock, unless it would be flagged there and another tube is better.
 pub fn add_anywhere(plan: Plan, request: Request) -> Family {
   claim if succeeds {
@@ -44,6 +56,13 @@ pub fn add_anywhere(plan: Plan, request: Request) -> Family {
 
   claim if succeeds {
     is_harmless(
+      worksheet.steps_for(Plan { ..plan, family: add_under(plan.family, stock, request) }),
+      worksheet.steps_for(Plan { ..plan, family: result }),
+    )
+  }
+
+  claim if succeeds {
+    leaves_series_alone(
       worksheet.steps_for(Plan { ..plan, family: add_under(plan.family, stock, request) }),
       worksheet.steps_for(Plan { ..plan, family: result }),
     )

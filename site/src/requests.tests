@@ -1,6 +1,7 @@
 import random
 import ./helpers {
-  draw_started_plan, even_series, molar, plan_from, sketch, volume, volumes_of, with_need,
+  disturb, draw_series, draw_started_plan, even_series, molar, plan_from, sketch, volume,
+  volumes_of, with_need,
 }
 
 fn series_of(first: Str, factor: Str, count: Str) -> List<Text> {
@@ -159,6 +160,26 @@ test "Best parent may use a grown tube's spare, and may grow a tube that has lef
   left.family = edits.update(left.family, 1, Tube { ..left.family.tubes[1], at_least: 0 })
   grown = Plan { ..left, family: add_anywhere(left, request) }
   expect volumes_of(grown)[..2] == ["980 µL = 882 µL + 98 µL", "1 mL = 500 µL + 500 µL"]
+}
+
+test "no pasted list changes a series' volumes, whatever has been done to it" (seed: u32) {
+  set_time_limit(120s)
+  var rng = random.new(seed)
+  added = draw_series(edit rng)
+  plan = disturb(added, edit rng)
+  list = List.filled_by(1 + rng.below(3), i => Request {
+    name: "New {i}",
+    concentration: molar(["10 uM", "3 uM", "1 uM", "100 nM"][rng.below(4)]),
+    own_use: volume(["30", "160", "980"][rng.below(3)]),
+  })
+
+  family = add_list(plan, list)
+  (before, after) = (volumes_of(plan), volumes_of(Plan { ..plan, family }))
+  for at, tube in plan.family.tubes {
+    if not tube.name.starts_with("Std") or tube.at_least == 0 { continue }
+    now = family.position_of(tube.id) else panic("no tube is removed")
+    expect after[now - 1] == before[at - 1]
+  }
 }
 
 test "a comma in a line's first number isn't taken for the end of a name" {
