@@ -1,7 +1,7 @@
 // Adds the tubes that experiments ask for.
 import unicode
 import ./edits
-import ./family { Family, Refusal, Tube, TubeId, max_tubes, stock }
+import ./family { Family, Refusal, Tube, max_tubes, stock }
 import ./harm { is_harmless, respects_stock }
 import ./plan { Plan }
 import ./presets
@@ -73,25 +73,25 @@ pub fn add_anywhere(plan: Plan, request: Request) -> Family {
   last = steps.size - 1
   if steps[last].flags.is_empty() { return added.family }
 
-  // Nobody chose this move, so it mustn't take a series off its pipette setting.
-  kept = ids_at_presets(steps)
+  // Nobody chose this move, so it mustn't change a series' volumes.
   moves =
-    remedies.better_parents(added, steps, last).filter(it => keeps_presets(plan, it.family, kept))
+    remedies.better_parents(added, steps, last).filter(it => keeps_series(plan, it.family, steps))
   moves.min_by(it => it.outcome.rank())?.family else added.family
 }
 
-// The tubes that have the volumes that their series set.
-fn ids_at_presets(steps: [Step]) -> List<TubeId> {
-  steps
-    .filter(it => it.tube.preset_mix(steps[it.source].tube.concentration) == it.recipe.mix)
-    .map(it => it.tube.id)
-}
+fn keeps_series(plan: Plan, family: Family, before: [Step]) -> Bool {
+  claim result == leaves_series_alone(before, worksheet.steps_for(Plan { ..plan, family }))
 
-fn keeps_presets(plan: Plan, family: Family, ids: [TubeId]) -> Bool {
-  if ids.is_empty() { return true }
+  if not before.any(it => it.tube.is_in_series()) { return true }
 
-  still = ids_at_presets(worksheet.steps_for(Plan { ..plan, family }))
-  ids.all(id => still.has(id))
+  after = worksheet.steps_for(Plan { ..plan, family })
+  for was in before[1..] {
+    if not was.tube.is_in_series() { continue }
+    now = after[family.position_of(was.tube.id) else return false].recipe
+    if now.make != was.recipe.make or now.mix != was.recipe.mix { return false }
+  }
+
+  true
 }
 
 // Reads a name, a concentration and a volume from each line. Tabs separate them if the line came
