@@ -1,14 +1,7 @@
-import test_tabs { BrowserTab, role }
-import ./page_helpers { column, open_sample, outline_of, tube_row }
+import test_tabs { role }
+import ./page_helpers { add, column, open_sample, outline_of, tube_row }
 
 with test_tabs
-
-fn add(tab: BrowserTab, name: Str, concentration: Str, volume: Str) {
-  tab.type("New tube", name)
-  tab.type("At concentration", concentration)
-  tab.type("Need volume", volume)
-  tab.click("Add")
-}
 
 test "a new tube is made from the stock, unless its transfer would be too small there" {
   set_time_limit(120s)

@@ -137,7 +137,7 @@ test "a series keeps its volumes through a new need, a new child and the loss of
   set_time_limit(120s)
   tab = eight_standards()
   set(tab, "Std 3", "Volume needed", "50")
-  add(tab, "Bo", "10 uM", "160", "Std 1")
+  add(tab, "Bo", "10 uM", "160", from: "Std 1")
   tab.click(tube_row("Std 8"))
   tab.click("Remove tube")
   expect mixes(tab) == standard_mixes(7) + ["162 µL + 18 µL"]
@@ -257,7 +257,7 @@ test "Best parent and a pasted list leave a grown tube alone, so it can go back 
   expect mixes(tab)[0] == "378 µL + 42 µL"
   expect warnings(tab)[0] == "Off its series' setting of 40 µL into 360 µL of PBS."
 
-  add(tab, "Bo", "10 uM", "160", "Best parent")
+  add(tab, "Bo", "10 uM", "160", from: "Best parent")
   expect column(tab, "make")[1..5] == ["420 µL", "400 µL", "400 µL", "400 µL"]
   tab.click("Paste a list")
   tab.type("Tubes to add", "Cy, 10 uM, 160")

@@ -68,12 +68,15 @@ pub fn with_tube(plan: Plan, parent: Size, line: Str) -> Plan {
   }
 }
 
+// Changes one tube's details as its panel would, or fails with the Refusal.
+pub fn with_edit(plan: Plan, at: Size, change: fn(edit Tube)) -> Plan {
+  var tube = copy plan.family.tubes[at]
+  change(edit tube)
+  Plan { ..plan, family: edits.update(plan.family, at, tube) }
+}
+
 pub fn with_need(plan: Plan, at: Size, own_use: Str) -> Plan {
-  tube = Tube { ..plan.family.tubes[at], own_use: volume(own_use) }
-  Plan {
-    ..plan,
-    family: edits.update(plan.family, at, tube) catch _ { panic("it's never refused") },
-  }
+  with_edit(plan, at, it => it.own_use = volume(own_use)) catch _ { panic("it's never refused") }
 }
 
 // What each tube but the stock makes, then its diluent and its transfer.

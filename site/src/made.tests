@@ -2,23 +2,11 @@
 import test_tabs { BrowserTab, css }
 import ./helpers { ann_and_bo }
 import ./page_helpers {
-  add, column, enter, left_in, open_dye, open_plan, open_text, outline_of, set, tube_row,
+  add, column, enter, left_in, open_dye, open_plan, open_text, open_ticked, outline_of, set, toggle,
+  tube_row,
 }
 
 with test_tabs
-
-// Ticks or unticks a step, and goes back to the plan.
-fn toggle(tab: BrowserTab, number: Int) {
-  tab.click("Bench list")
-  tab.click("Made tube {number}")
-  tab.click("Plan")
-}
-
-fn open_with_ticks(count: Int) -> BrowserTab {
-  tab = open_plan(ann_and_bo())
-  for number in 1..=count { toggle(tab, number) }
-  tab
-}
 
 fn press(tab: BrowserTab, tube: Str, button: Str) {
   tab.click(tube_row(tube))
@@ -35,9 +23,9 @@ fn stock_need(tab: BrowserTab) -> Text { column(tab, "make")[0] }
 
 test "a late request runs a made tube short, and Fix all makes it from the stock instead" {
   set_time_limit(120s)
-  tab = open_with_ticks(1)
+  tab = open_ticked(ann_and_bo(), [1])
   expect left_in(tab, "Ann") == "Spare 62 µL" and tab.texts(css(".inspector .badge")) == ["Made"]
-  add(tab, "Cy", "10 uM", "480", "Ann")
+  add(tab, "Cy", "10 uM", "480", from: "Ann")
   expect left_in(tab, "Ann") == "Spare 12 µL" and column(tab, "flag") == []
   set(tab, "Cy", "Volume needed", "980")
   expect mix_of(tab, "Ann") == ["110 µL", "990 µL", "±1.5%"] and stock_need(tab) == "130 µL"
@@ -67,14 +55,14 @@ test "a late request runs a made tube short, and Fix all makes it from the stock
 
 test "Best parent uses a made tube's spare, but only if there's enough" {
   set_time_limit(120s)
-  tab = open_with_ticks(2)
-  add(tab, "Di", "1 uM", "980", "Best parent")
+  tab = open_ticked(ann_and_bo(), [1, 2])
+  add(tab, "Di", "1 uM", "980", from: "Best parent")
   expect outline_of(tab) == "Dye .Ann ..Bo ..Di" and mix_of(tab, "Di")[0] == "10 µL"
   expect left_in(tab, "Ann") == "Spare 52 µL"
 
   tab.click("Undo")
   set(tab, "Ann", "Volume needed", "1055")
-  add(tab, "Di", "1 uM", "980", "Best parent")
+  add(tab, "Di", "1 uM", "980", from: "Best parent")
   expect left_in(tab, "Ann") == "Spare 7 µL" and outline_of(tab) == "Dye .Ann ..Bo .Di"
   expect column(tab, "name") == ["Dye", "Ann Made", "Bo Made", "Di Transfer too small"]
 
@@ -86,7 +74,7 @@ test "Best parent uses a made tube's spare, but only if there's enough" {
 
 test "each spill takes another transfer, which Undo gives back and a reload doesn't" {
   set_time_limit(120s)
-  tab = open_with_ticks(1)
+  tab = open_ticked(ann_and_bo(), [1])
   for left in ["Spare 44 µL", "Spare 26 µL", "Spare 8 µL", "Ann is 10 µL short."] {
     tab.click("Bench list")
     tab.click("Made tube 2")
@@ -107,7 +95,7 @@ test "each spill takes another transfer, which Undo gives back and a reload does
 
 test "a tube that's too small is made again, and owes nothing to what came out of the old one" {
   set_time_limit(120s)
-  tab = open_with_ticks(2)
+  tab = open_ticked(ann_and_bo(), [1, 2])
   set(tab, "Ann", "Volume needed", "1280")
   expect left_in(tab, "Ann") == "Ann is 218 µL short."
   expect column(tab, "name") == ["Dye", "Ann Made Runs short", "Bo Made"]
@@ -117,9 +105,9 @@ test "a tube that's too small is made again, and owes nothing to what came out o
   expect mix_of(tab, "Ann") == ["130 µL", "1.17 mL", "±3.3%"] and stock_need(tab) == "260 µL"
   expect mix_of(tab, "Bo") == ["18 µL", "162 µL", "±2.0%"]
 
-  toggle(tab, 1)
+  toggle(tab, [1])
   expect column(tab, "name") == ["Dye", "Ann Made", "Bo Made"]
-  toggle(tab, 2)
+  toggle(tab, [2])
   expect left_in(tab, "Ann") == "Ann is 18 µL short."
 }
 
@@ -139,7 +127,7 @@ test "what would undo a made tube is refused, and leaves nothing to undo" {
   expect not tab.is_checked("Made tube 2")
   expect_notice(tab, "Make Ann first.")
 
-  for number in 1..=2 { toggle(tab, number) }
+  toggle(tab, [1, 2])
   tab.reload()
   for (tube, field, text) in [
     ("Ann", "Concentration", "200 uM"), ("Dye", "Concentration", "2 mM"),
@@ -168,11 +156,11 @@ test "what would undo a made tube is refused, and leaves nothing to undo" {
 
 test "a removed or discarded tube's transfer stays taken, until the ticks are cleared" {
   set_time_limit(120s)
-  tab = open_with_ticks(2)
+  tab = open_ticked(ann_and_bo(), [1, 2])
   press(tab, "Bo", "Remove tube")
   expect left_in(tab, "Ann") == "Spare 62 µL"
   tab.click("Undo")
-  toggle(tab, 2)
+  toggle(tab, [2])
   press(tab, "Bo", "Remove tube")
   expect left_in(tab, "Ann") == "Spare 80 µL"
 
@@ -187,7 +175,7 @@ test "a removed or discarded tube's transfer stays taken, until the ticks are cl
 
 test "a made tube outlasts a change of equipment, but not a saved copy" {
   set_time_limit(120s)
-  tab = open_with_ticks(1)
+  tab = open_ticked(ann_and_bo(), [1])
   tab.click("Equipment")
   tab.click("Remove P200")
   tab.click("Plan")
@@ -202,7 +190,7 @@ test "a made tube outlasts a change of equipment, but not a saved copy" {
 
 test "a double click on Make again throws away one tube, and a printout has no such button" {
   set_time_limit(120s)
-  tab = open_with_ticks(2)
+  tab = open_ticked(ann_and_bo(), [1, 2])
   tab.click("Bench list")
   tab.double_click(css("tbody tr:nth-child(1) button", text: "Make again"))
   expect not tab.is_checked("Made tube 1") and tab.is_checked("Made tube 2")
@@ -220,9 +208,9 @@ fn expect_ann_made_as(tab: BrowserTab, diluent: Str, transfer: Str, makes: Str) 
 // Ann is ticked as 180 µL, and then Bo asks for 200 µL of it.
 fn open_with_ann_short() -> BrowserTab {
   tab = open_dye()
-  add(tab, "Ann", "100 uM", "160", "Dye")
-  toggle(tab, 1)
-  add(tab, "Bo", "50 uM", "380", "Ann")
+  add(tab, "Ann", "100 uM", "160", from: "Dye")
+  toggle(tab, [1])
+  add(tab, "Bo", "50 uM", "380", from: "Ann")
   tab.click("Bench list")
   tab
 }
@@ -252,9 +240,9 @@ test "a double click on a bench line's box counts as one click" {
 test "a double click on a bench line's words doesn't forget a spill" {
   set_time_limit(120s)
   tab = open_dye()
-  add(tab, "Ann", "100 uM", "160", "Dye")
-  add(tab, "Bo", "50 uM", "380", "Ann")
-  for number in 1..=2 { toggle(tab, number) }
+  add(tab, "Ann", "100 uM", "160", from: "Dye")
+  add(tab, "Bo", "50 uM", "380", from: "Ann")
+  toggle(tab, [1, 2])
   press(tab, "Bo", "Make again")
   tab.click("Bench list")
   tab.double_click(css("#name-1"))

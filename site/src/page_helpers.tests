@@ -17,6 +17,13 @@ pub fn open_dye() -> BrowserTab {
   open_plan(Plan { ..plan_from(["Dye, 1 mM"]), diluent: "PBS" })
 }
 
+// Opens the plan and ticks these steps, each as a step for Undo. It ends on the Plan screen.
+pub fn open_ticked(plan: Plan, numbers: [Int]) -> BrowserTab {
+  tab = open_plan(plan)
+  toggle(tab, numbers)
+  tab
+}
+
 // Cy's transfer is too small, and the others are fine.
 pub fn open_sample() -> BrowserTab {
   open_lines(["Dye, 1 mM", "  Ann, 100 uM, 960", "    Bo, 10 uM, 160", "  Cy, 1 uM, 180"])
@@ -72,11 +79,20 @@ pub fn set(tab: BrowserTab, tube: Str, field: Str, text: Str) {
   enter(tab, field, text)
 }
 
-pub fn add(tab: BrowserTab, name: Str, strength: Str, need: Str, parent: Str) {
+// Without `from`, the form keeps the parent that it has, which is "Best parent" at first.
+pub fn add(tab: BrowserTab, name: Str, strength: Str, need: Str, from: Str? = none) {
   tab.type("New tube", name)
+  tab.type("At concentration", strength)
   tab.type("Need volume", need)
-  tab.type("From", parent)
-  enter(tab, "At concentration", strength)
+  if from is some(parent) { tab.type("From", parent) }
+  tab.click("Add")
+}
+
+// Ticks or unticks these steps, and goes back to the Plan screen.
+pub fn toggle(tab: BrowserTab, numbers: [Int]) {
+  tab.click("Bench list")
+  for number in numbers { tab.click("Made tube {number}") }
+  tab.click("Plan")
 }
 
 // The tube's Spare, and its warnings.

@@ -97,17 +97,14 @@ fn eosin() -> Text {
   json.encode(plan_from(["Eosin, 1 mM", "  Ann, 100 uM, 960"]))
 }
 
-// It's left on the bench list, with nothing to undo.
-fn open_with_ann_ticked() -> BrowserTab {
-  plan = plan_from(["Fluorescein, 1 mM", "  Ann, 100 uM, 960", "    Bo, 10 uM, 160"])
-  tab = open_plan(with_ticks(plan, [1]))
-  tab.click("Bench list")
-  tab
+fn fluorescein() -> Plan {
+  plan_from(["Fluorescein, 1 mM", "  Ann, 100 uM, 960", "    Bo, 10 uM, 160"])
 }
 
 test "Open asks first, and only Replace takes the plan and its ticks" {
   set_time_limit(120s)
-  tab = open_with_ann_ticked()
+  tab = open_plan(with_ticks(fluorescein(), [1]))
+  tab.click("Bench list")
   choose_text(tab, eosin())
   expect tab.is_visible(warning)
   tab.click("Cancel")
@@ -125,7 +122,8 @@ test "Open asks first, and only Replace takes the plan and its ticks" {
 
 test "Escape declines too, and the same file can then be chosen again" {
   set_time_limit(120s)
-  tab = open_with_ann_ticked()
+  tab = open_plan(with_ticks(fluorescein(), [1]))
+  tab.click("Bench list")
   choose_text(tab, eosin())
   tab.press("escape")
   expect not tab.is_visible(warning) and tab.is_disabled("Undo")

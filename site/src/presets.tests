@@ -1,6 +1,5 @@
-import ./edits
-import ./family { Family, Tube }
-import ./helpers { molar, plan_from, volume, volumes_of, with_need, with_ticks }
+import ./family { Family }
+import ./helpers { molar, plan_from, volume, volumes_of, with_edit, with_need, with_ticks }
 import ./plan { Plan }
 import ./rack
 
@@ -14,16 +13,10 @@ fn sample(make: Str = "400", transfer: Str = "200", strength: Str = "781.3 nM") 
   Plan { ..plan, family: Family.of(tubes) }
 }
 
-fn after_edit(change: fn(edit Tube)) -> List<Text> {
-  plan = sample()
-  var tube = copy plan.family.tubes[1]
-  change(edit tube)
-  volumes_of(Plan { ..plan, family: edits.update(plan.family, 1, tube) })
-}
-
 test "a preset's transfer is exact" {
   expect volumes_of(sample()) == ["400 µL = 200 µL + 200 µL"]
-  expect after_edit(it => it.preset = none) == ["400 µL = 201 µL + 199.9 µL"]
+  expect volumes_of(with_edit(sample(), 1, it => it.preset = none))
+    == ["400 µL = 201 µL + 199.9 µL"]
 }
 
 test "a preset lasts to the last drop, with no rounding up, and then the tube grows" {
@@ -35,13 +28,12 @@ test "a preset lasts to the last drop, with no rounding up, and then the tube gr
 }
 
 test "a preset is only for the concentrations and the least volume that it was set with" {
-  expect after_edit(it => it.at_least = 0) == ["170 µL = 85 µL + 85 µL"]
-  expect after_edit(it => it.at_least = volume("600")) == ["600 µL = 300 µL + 300 µL"]
-  expect after_edit(it => it.concentration = molar("785 nM")) == ["400 µL = 199 µL + 201 µL"]
-
-  plan = sample()
-  weaker = Tube { ..plan.family.tubes[0], concentration: molar("1.555 uM") }
-  expect volumes_of(Plan { ..plan, family: edits.update(plan.family, 0, weaker) })
+  expect volumes_of(with_edit(sample(), 1, it => it.at_least = 0)) == ["170 µL = 85 µL + 85 µL"]
+  expect volumes_of(with_edit(sample(), 1, it => it.at_least = volume("600")))
+    == ["600 µL = 300 µL + 300 µL"]
+  expect volumes_of(with_edit(sample(), 1, it => it.concentration = molar("785 nM")))
+    == ["400 µL = 199 µL + 201 µL"]
+  expect volumes_of(with_edit(sample(), 0, it => it.concentration = molar("1.555 uM")))
     == ["400 µL = 199 µL + 201 µL"]
 }
 

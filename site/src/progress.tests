@@ -1,17 +1,14 @@
 import random
 import test_tabs { BrowserTab, css, open_tab }
 import ./helpers { plan_from }
-import ./page_helpers { column, enter, open_lines, open_text, tube_row }
+import ./page_helpers { column, enter, open_lines, open_text, open_ticked, tube_row }
+import ./plan { Plan }
 
 with test_tabs
 
 // Ann and Bo are alike, and have some to spare, so no volume depends on which Cy is made from.
-fn open_ticked() -> BrowserTab {
-  tab = open_lines(["Dye, 1 mM", "  Ann, 100 uM, 1060", "  Bo, 100 uM, 1060", "    Cy, 10 uM, 160"])
-  tab.click("Bench list")
-  for number in 1..=3 { tab.click("Made tube {number}") }
-  tab.click("Plan")
-  tab
+fn twins() -> Plan {
+  plan_from(["Dye, 1 mM", "  Ann, 100 uM, 1060", "  Bo, 100 uM, 1060", "    Cy, 10 uM, 160"])
 }
 
 // It opens the bench list to look.
@@ -24,7 +21,7 @@ const all_three: List<Text> = ["Ann, 100 µM", "Bo, 100 µM", "Cy, 10 µM"]
 
 test "a change of concentration is refused, even if it's too small to change the volumes" {
   set_time_limit(120s)
-  tab = open_ticked()
+  tab = open_ticked(twins(), [1, 2, 3])
   tab.click(tube_row("Cy"))
   enter(tab, "Concentration", "10.001 uM")
   expect tab.is_visible("Cy is already made.") and tab.value("Concentration") == "10 µM"
@@ -33,7 +30,7 @@ test "a change of concentration is refused, even if it's too small to change the
 
 test "a change of parent is refused, even to one that's just as strong" {
   set_time_limit(120s)
-  tab = open_ticked()
+  tab = open_ticked(twins(), [1, 2, 3])
   tab.drag(tube_row("Cy"), tube_row("Ann"))
   expect tab.is_visible("Cy is already made.")
   expect column(tab, "label") == ["Dye", "Ann", "Bo", "Cy"] and ticked(tab) == all_three
@@ -41,7 +38,7 @@ test "a change of parent is refused, even to one that's just as strong" {
 
 test "the stock's concentration can't be corrected until the ticks are cleared" {
   set_time_limit(120s)
-  tab = open_ticked()
+  tab = open_ticked(twins(), [1, 2, 3])
   enter(tab, "Concentration", "2 mM")
   expect tab.is_visible("Ann is already made.") and ticked(tab) == all_three
   tab.click("Clear ticks")
@@ -119,7 +116,7 @@ test "the earlier page's ticks aren't lost if there's no room to save them in th
 
 test "a tube that's asked for more stays ticked, as does its child" {
   set_time_limit(120s)
-  tab = open_ticked()
+  tab = open_ticked(twins(), [1, 2, 3])
   tab.click(tube_row("Bo"))
   enter(tab, "Volume needed", "4 mL")
   expect tab.texts(css(".problem")) == ["Bo is 2.938 mL short."] and ticked(tab) == all_three
@@ -127,7 +124,7 @@ test "a tube that's asked for more stays ticked, as does its child" {
 
 test "a tick stays with its tube through a new name and a new place in the list" {
   set_time_limit(120s)
-  tab = open_ticked()
+  tab = open_ticked(twins(), [1, 2, 3])
   tab.click(tube_row("Cy"))
   enter(tab, "Name", "Di")
   tab.click(tube_row("Ann"))
@@ -139,7 +136,7 @@ test "a tick stays with its tube through a new name and a new place in the list"
 
 test "the ticks stay through a new name for the stock or the diluent" {
   set_time_limit(120s)
-  tab = open_ticked()
+  tab = open_ticked(twins(), [1, 2, 3])
   enter(tab, "Name", "Eosin")
   enter(tab, "Diluent", "Tris")
   expect ticked(tab) == ["Ann, 100 µM", "Bo, 100 µM", "Cy, 10 µM"]
@@ -148,7 +145,7 @@ test "the ticks stay through a new name for the stock or the diluent" {
 
 test "a new tube doesn't get the tick of one just like it that was removed" {
   set_time_limit(120s)
-  tab = open_ticked()
+  tab = open_ticked(twins(), [1, 2, 3])
   tab.click(tube_row("Ann"))
   tab.click("Remove tube")
   tab.type("New tube", "Di")
@@ -160,7 +157,7 @@ test "a new tube doesn't get the tick of one just like it that was removed" {
 
 test "two tabs tick off one list, and neither loses the other's ticks" {
   set_time_limit(120s)
-  tab = open_ticked()
+  tab = open_ticked(twins(), [1, 2, 3])
   other = open_tab("/")
   for it in [tab, other] { it.click("Bench list") }
   tab.click("Made tube 1")
@@ -173,7 +170,7 @@ test "two tabs tick off one list, and neither loses the other's ticks" {
 
 test "undoing a new plan brings back the old one's ticks" {
   set_time_limit(120s)
-  tab = open_ticked()
+  tab = open_ticked(twins(), [1, 2, 3])
   tab.click("New plan")
   tab.click("load the example")
   expect ticked(tab) == []
@@ -195,7 +192,7 @@ test "what's ticked for one dye isn't ticked for another that's diluted in the s
 
 test "Undo after Clear ticks brings them back, and leaves the plan alone" {
   set_time_limit(120s)
-  tab = open_ticked()
+  tab = open_ticked(twins(), [1, 2, 3])
   tab.click(tube_row("Cy"))
   enter(tab, "Name", "Di")
   tab.click("Bench list")

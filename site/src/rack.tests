@@ -1,17 +1,11 @@
 import json
 import ./edits
 import ./family { Tube }
-import ./helpers { ann_and_bo, molar, plan_from, sketch, volume, with_need, with_ticks }
+import ./helpers { ann_and_bo, molar, plan_from, sketch, volume, with_edit, with_need, with_ticks }
 import ./worksheet
 
 fn branches() -> Plan {
   plan_from(["S, 1 mM", "  A, 100 uM, 500", "    B, 10 uM, 180", "  C, 100 uM, 500"])
-}
-
-fn changed(family: Family, at: Size, change: fn(edit Tube)) -> Family {
-  var tube = copy family.tubes[at]
-  change(edit tube)
-  edits.update(family, at, tube)
 }
 
 test "a tube can only be ticked once, and after its parent" {
@@ -23,12 +17,12 @@ test "a tube can only be ticked once, and after its parent" {
 }
 
 test "no edit changes a ticked tube's parent, concentration or least volume" {
-  family = with_ticks(branches(), [1, 2, 3]).family
-  expect changed(family, 2, it => it.concentration += 1) fails :already_made(Tube { name: "B", .. })
-  expect changed(family, 2, it => it.at_least = 1) fails :already_made(Tube { name: "B", .. })
-  expect edits.move(family, 2, 3) fails :already_made(Tube { name: "B", .. })
-  expect edits.remove(family, 1) fails :already_made(Tube { name: "B", .. })
-  expect edits.insert_above(family, 2, Tube {
+  plan = with_ticks(branches(), [1, 2, 3])
+  expect with_edit(plan, 2, it => it.concentration += 1) fails :already_made(Tube { name: "B", .. })
+  expect with_edit(plan, 2, it => it.at_least = 1) fails :already_made(Tube { name: "B", .. })
+  expect edits.move(plan.family, 2, 3) fails :already_made(Tube { name: "B", .. })
+  expect edits.remove(plan.family, 1) fails :already_made(Tube { name: "B", .. })
+  expect edits.insert_above(plan.family, 2, Tube {
     id: 9,
     name: "N",
     concentration: molar("100 uM"),
@@ -36,26 +30,27 @@ test "no edit changes a ticked tube's parent, concentration or least volume" {
 }
 
 test "a new concentration above ticked tubes is refused for the first of them" {
-  expect changed(
-    with_ticks(branches(), [3, 1, 2]).family,
+  expect with_edit(
+    with_ticks(branches(), [3, 1, 2]),
     stock,
     it => it.concentration *= 2,
   ) fails :already_made(Tube { name: "A", .. })
 
-  family = with_ticks(branches(), [3]).family
-  expect changed(family, stock, it => it.concentration *= 2) fails :already_made(Tube {
+  plan = with_ticks(branches(), [3])
+  expect with_edit(plan, stock, it => it.concentration *= 2) fails :already_made(Tube {
     name: "C",
     ..,
   })
 
-  expect changed(family, 1, it => it.concentration *= 2).tubes[1].concentration == molar("200 uM")
+  expect with_edit(plan, 1, it => it.concentration *= 2).family.tubes[1].concentration
+    == molar("200 uM")
 }
 
 test "a ticked tube can still be renamed, asked for more, and moved among its siblings" {
-  family = with_ticks(branches(), [1, 2, 3]).family
-  next = changed(family, 1, it => (it.name, it.own_use, it.remainder) = ("Z", volume("2 mL"), 0))
-  expect next.tubes[1].made == family.tubes[1].made
-  expect sketch(edits.move(next, 3, stock, before: 1)) == "S .C .Z ..B"
+  plan = with_ticks(branches(), [1, 2, 3])
+  next = with_edit(plan, 1, it => (it.name, it.own_use, it.remainder) = ("Z", volume("2 mL"), 0))
+  expect next.family.tubes[1].made == plan.family.tubes[1].made
+  expect sketch(edits.move(next.family, 3, stock, before: 1)) == "S .C .Z ..B"
 }
 
 test "a saved plan has its made tubes, and isn't read if one has been tampered with" {
@@ -90,15 +85,15 @@ test "what a discarded tube gave to others never counts for or against the new o
 }
 
 test "a ticked tube fixes the concentrations above it, even through one that's being made again" {
-  family = remade(with_ticks(branches(), [1, 2]), 1).family
+  plan = remade(with_ticks(branches(), [1, 2]), 1)
   for at in [stock, 1] {
-    expect changed(family, at, it => it.concentration *= 2) fails :already_made(Tube {
+    expect with_edit(plan, at, it => it.concentration *= 2) fails :already_made(Tube {
       name: "B",
       ..,
     })
   }
 
-  expect sketch(edits.move(family, 1, 3)) == "S .C ..A ...B"
+  expect sketch(edits.move(plan.family, 1, 3)) == "S .C ..A ...B"
 }
 
 test "there's something to forget while a tube is made or a transfer is taken" {

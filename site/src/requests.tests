@@ -1,7 +1,7 @@
 import random
 import ./helpers {
   disturb, draw_series, draw_started_plan, even_series, molar, plan_from, sketch, volume,
-  volumes_of, with_need,
+  volumes_of, with_edit, with_need,
 }
 
 fn series_of(first: Str, factor: Str, count: Str) -> List<Text> {
@@ -156,8 +156,7 @@ test "Best parent may use a grown tube's spare, and may grow a tube that has lef
   expect volumes_of(Plan { ..plan, family })[..2] == volumes_of(plan)
 
   // Std 1 makes just the 970 µL that it needs, and Std 2 has nothing spare.
-  var left = with_need(even_series(2, "450", "2", "500"), 2, "980")
-  left.family = edits.update(left.family, 1, Tube { ..left.family.tubes[1], at_least: 0 })
+  left = with_edit(with_need(even_series(2, "450", "2", "500"), 2, "980"), 1, it => it.at_least = 0)
   grown = Plan { ..left, family: add_anywhere(left, request) }
   expect volumes_of(grown)[..2] == ["980 µL = 882 µL + 98 µL", "1 mL = 500 µL + 500 µL"]
 }

@@ -136,7 +136,7 @@ test "a double click takes only the suggestion that was clicked" {
 
   // A shorter window would scroll, and the second click would miss the suggestions.
   tab.resize(1400, 1000)
-  add(tab, "Ann", "1 uM", "180", "Dye")
+  add(tab, "Ann", "1 uM", "180", from: "Dye")
   tab.double_click(remedy("Make 2 mL instead"))
   expect outline_of(tab) == "Dye .Ann" and column(tab, "make") == ["22 µL", "2 mL"]
   expect tab.texts(css(".mixing dd"))[..2] == ["2 µL", "1998 µL"]
