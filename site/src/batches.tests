@@ -1,7 +1,6 @@
-import csv
 import test_tabs { BrowserTab, css, role }
 import ./page_helpers {
-  add, column, left_in, open_dye, open_sample, open_text, outline_of, set, tube_row,
+  add, column, downloaded, left_in, open_dye, open_sample, open_text, outline_of, set, tube_row,
 }
 
 with test_tabs
@@ -87,11 +86,9 @@ fn eight_standards() -> BrowserTab { ask_for_series("8", "150", "2", "200") }
 
 // Each step's diluent and transfer, as the download has them.
 fn mixes(tab: BrowserTab) -> List<Text> {
-  tab.click("Bench list")
-  tab.click("Download CSV")
+  rows = downloaded(tab)
   tab.click("Plan")
-  file = tab.downloads().last() else panic("it has just been downloaded")
-  csv.rows(file.text(), ',')[1..].map(row => "{row[5]} + {row[7]}")
+  rows.map(row => "{row.under("Diluent")} + {row.under("Transfer")}")
 }
 
 fn standard_mixes(count: Int) -> List<Text> {
@@ -204,10 +201,7 @@ test "a Transfer that no pipette can measure is added, and flagged" {
 
 // Each step's warnings, which have to be the same in the download, on paper and on the screen.
 fn warnings(tab: BrowserTab) -> List<Text> {
-  tab.click("Bench list")
-  tab.click("Download CSV")
-  file = tab.downloads().last() else panic("it has just been downloaded")
-  listed = csv.rows(file.text(), ',')[1..].map(row => row[15])
+  listed = downloaded(tab).map(row => row.under("Warnings"))
   for is_printing in [true, false] {
     tab.set_printing(is_printing)
     for i, it in listed {

@@ -3,7 +3,7 @@ import json
 import test_tabs { css, open_blank_tab }
 import ./helpers { plan_from, volume }
 import ./page_helpers {
-  anns_warnings, enter, open_lines, open_plan, open_sample, troubled_plan, tube_row,
+  anns_warnings, downloaded, enter, open_lines, open_plan, open_sample, troubled_plan, tube_row,
 }
 import ./plan { Plan }
 
@@ -84,13 +84,10 @@ test "the download has the same steps, and no name can run as a formula" {
 }
 
 test "the download has every warning, and each step's source" {
-  tab = open_plan(troubled_plan())
-  tab.click("Bench list")
-  tab.click("Download CSV")
-  rows = csv.rows(tab.downloads()[0].text(), ',')
-  expect rows.map(row => row[9]) == ["From step", "", "0", "0", "2", "0", "4"]
-  expect rows.map(row => row[15])
-    == ["Warnings", shortage, anns_warnings.join(" "), imprecision, imprecision, "", ""]
+  rows = downloaded(open_plan(troubled_plan()))
+  expect rows.map(row => row.under("From step")) == ["", "0", "0", "2", "0", "4"]
+  expect rows.map(row => row.under("Warnings"))
+    == [shortage, anns_warnings.join(" "), imprecision, imprecision, "", ""]
 }
 
 test "a printout has every step of the largest plan, and no buttons" {

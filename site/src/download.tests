@@ -1,6 +1,7 @@
 import random
 import ./helpers {
-  disturb, draw_series, draw_plan, even_series, molar, plan_from, volume, with_need, with_ticks,
+  Row, disturb, draw_series, draw_plan, even_series, molar, plan_from, rows_of, volume, with_need,
+  with_ticks,
 }
 import ./units
 
@@ -39,26 +40,23 @@ test "each step says what to dilute with, and how strong its parent is" {
   expect as_csv(Plan { ..plan, stock_on_hand: volume("100") }).lines() == [top, shortage, ann, bo]
 }
 
-test "the last column says which tubes are made" {
+test "the Made column says which tubes are made" {
   plan = with_ticks(plan_from(["Dye, 1 mM", "  Ann, 100 uM, 980", "  Bo, 100 uM, 980"]), [2])
-  expect csv.rows(as_csv(Plan { ..plan, stock_on_hand: 0 }), ',').map(row => row[16])
-    == ["Made", "", "", "yes"]
+  expect rows_of(as_csv(Plan { ..plan, stock_on_hand: 0 })).map(row => row.under("Made"))
+    == ["", "", "yes"]
 }
 
 test "a series' setting is named after a tube's other warnings" {
   plan = Plan { ..with_need(even_series(2, "500", "1000", "1"), 2, "1 mL"), diluent: "PBS" }
-  expect csv.rows(as_csv(plan), ',')[2][15]
+  expect rows_of(as_csv(plan))[1].under("Warnings")
     == "The transfer of 1.1 µL is too small for any of your pipettes. Off its series' setting of 1 µL into 999 µL of PBS."
 }
 
 test "a name with commas, quotes and a line break keeps to its cell" {
   var tubes = helpers.tubes_from(["Dye, 1 mM", "  Ann, 1 uM, 180"])
   tubes[1].name = "A, \"b\"\nc"
-  row = csv.rows(
-    as_csv(Plan { ..plan_from(["Dye, 1 mM"]), family: family.Family.of(tubes) }),
-    ',',
-  )[1]
-  expect row.size == 17 and row[1] == tubes[1].name and row[15].starts_with("The transfer")
+  row = rows_of(as_csv(Plan { ..plan_from(["Dye, 1 mM"]), family: family.Family.of(tubes) }))[0]
+  expect row.under("Tube") == tubes[1].name and row.under("Warnings").starts_with("The transfer")
 }
 
 // This reads the text as a technician would, and so covers the wording and the CSV writer too.
@@ -69,29 +67,28 @@ test "whoever follows the download is warned of all that goes wrong" (seed: u32)
   var held: List<Int> = [plan.stock_on_hand else volume("10 L")]
   var strengths: List<Int> = [tubes[stock].concentration]
   var is_short = false
-  var sheet = csv.named_reader(as_csv(plan), ',')
-  while sheet.next() {
-    warnings = under(sheet, "Warnings")
-    if under(sheet, "Step") == "0" {
+  for row in rows_of(as_csv(plan)) {
+    warnings = row.under("Warnings")
+    if row.under("Step") == "0" {
       is_short = warnings.contains("enough stock")
       continue
     }
 
-    expect under(sheet, "Step") == "{held.size}" and under(sheet, "Tube") == tubes[held.size].name
-    source = under(sheet, "From step").to_int() else -1
-    expect 0 <= source < held.size and under(sheet, "From") == tubes[source].name
-    expect molar(under(sheet, "From concentration")) == strengths[source]
-    expect under(sheet, "Diluent name") == diluent_name
+    expect row.under("Step") == "{held.size}" and row.under("Tube") == tubes[held.size].name
+    source = row.under("From step").to_int() else -1
+    expect 0 <= source < held.size and row.under("From") == tubes[source].name
+    expect molar(row.under("From concentration")) == strengths[source]
+    expect row.under("Diluent name") == diluent_name
 
-    (transfer, diluent) = (volume(under(sheet, "Transfer")), volume(under(sheet, "Diluent")))
+    (transfer, diluent) = (volume(row.under("Transfer")), volume(row.under("Diluent")))
     expect warnings.contains("The transfer of") == has_no_pipette(transfer, plan)
     expect warnings.contains("of {diluent_name} is") == has_no_pipette(diluent, plan)
-    match plan.kit.vessels.first_where(it => it.name == under(sheet, "Vessel")) {
+    match plan.kit.vessels.first_where(it => it.name == row.under("Vessel")) {
       some(vessel) => expect transfer + diluent <= vessel.capacity
       none => expect warnings.contains("None of your vessels")
     }
 
-    label = molar(under(sheet, "Concentration"))
+    label = molar(row.under("Concentration"))
     mixed = F64(strengths[source]) * F64(transfer) / F64(transfer + diluent)
     if transfer >= units.nanoliter { expect (mixed / F64(label) - 1.0).abs() <= 0.01 }
     held[source] -= transfer
@@ -112,21 +109,20 @@ test "a series' tube has the volumes that it was added with, or else its row nam
   var rng = random.new(seed)
   added = draw_series(edit rng)
   plan = disturb(added, edit rng)
-  given = Map.of(csv.rows(as_csv(added), ',')[1..], row => (row[1], (row[7], row[5])))
-  for i, row in csv.rows(as_csv(plan), ',')[1..] {
+  given = Map.of(rows_of(as_csv(added)), row => (row.under("Tube"), volumes_in(row)))
+  for i, row in rows_of(as_csv(plan)) {
     tube = plan.family.tubes[i + 1]
     (transfer, diluent) = given.get(tube.name) else continue
-    if tube.made is not none or tube.at_least == 0 or (row[7] == transfer and row[5] == diluent) {
-      expect not row[15].contains("series")
+    if tube.made is not none or tube.at_least == 0 or volumes_in(row) == (transfer, diluent) {
+      expect not row.under("Warnings").contains("series")
     } else {
-      expect row[15].ends_with("Off its series' setting of {transfer} into {diluent} of diluent.")
+      expect row.under("Warnings")
+        .ends_with("Off its series' setting of {transfer} into {diluent} of diluent.")
     }
   }
 }
 
-fn under(sheet: csv.Reader, heading: Str) -> Text {
-  sheet.get(heading) else panic("no such column")
-}
+fn volumes_in(row: Row) -> (Text, Text) { (row.under("Transfer"), row.under("Diluent")) }
 
 fn has_no_pipette(amount: Int, plan: Plan) -> Bool {
   amount > 0 and not plan.kit.pipettes.any(it => it.least <= amount <= it.most)

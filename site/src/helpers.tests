@@ -1,4 +1,5 @@
 // What several files' tests share.
+import csv
 import random
 import ./edits
 import ./family { Family, Tube }
@@ -93,6 +94,20 @@ pub fn troubles(plan: Plan) -> List<Text> {
     label = wording.flag_label(flag, step, plan.kit)
     "{step.tube.name}, {label}: {wording.flag_sentence(flag, step, plan)}"
   }))
+}
+
+// One of the download's rows, which has a cell for each heading.
+pub type Row { cells: Map<Text, Text> }
+
+pub fn Row.under(self, heading: Str) -> Text { @cells.get(heading) else panic("no such column") }
+
+pub fn rows_of(download: Str) -> List<Row> {
+  sheet = csv.rows(download, ',')
+  headings = sheet[0]
+  sheet[1..].map(cells => {
+    expect cells.size == headings.size
+    Row { cells: Map.of(List.filled_by(cells.size, i => i), i => (headings[i], cells[i])) }
+  })
 }
 
 // Ann is 990 + 110 µL, with 62 to spare, and Bo is 162 + 18 µL, with none.

@@ -1,7 +1,7 @@
 // What the page tests share.
 import json
 import test_tabs { BrowserTab, css, open_tab }
-import ./helpers { plan_from, volume }
+import ./helpers { Row, plan_from, rows_of, volume }
 import ./plan { Plan }
 
 pub fn open_plan(plan: Plan) -> BrowserTab {
@@ -93,6 +93,14 @@ pub fn toggle(tab: BrowserTab, numbers: [Int]) {
   tab.click("Bench list")
   for number in numbers { tab.click("Made tube {number}") }
   tab.click("Plan")
+}
+
+// Presses Download CSV, and stays on the bench list.
+pub fn downloaded(tab: BrowserTab) -> List<Row> {
+  tab.click("Bench list")
+  tab.click("Download CSV")
+  file = tab.downloads().last() else panic("it has just been downloaded")
+  rows_of(file.text())
 }
 
 // The tube's Spare, and its warnings.
