@@ -1,7 +1,11 @@
+// What one click and a double click do, all over the page.
 import json
 import test_tabs { BoundingBox, BrowserTab, css }
-import ./helpers { plan_from, with_ticks, with_tube }
-import ./page_helpers { open_plan, tube_row, twice_fixable_plan }
+import ./helpers { ann_and_bo, plan_from, with_ticks, with_tube }
+import ./page_helpers {
+  add, column, open_dye, open_lines, open_plan, open_sample, open_ticked, outline_of, press, remedy,
+  toggle, tube_row,
+}
 import ./plan { Plan }
 
 with test_tabs
@@ -12,6 +16,13 @@ type Scene = suggestions | fix_all | made_tube | bench | equipment | pasted_list
 fn busy_plan() -> Plan {
   plan = plan_from(["Dye, 1 mM", "  Ann, 100 uM, 160", "  Cy, 1 uM, 180"])
   with_tube(with_ticks(plan, [1]), 1, "Bo, 50 uM, 380")
+}
+
+// Ann is still imprecise after its first suggestion, and then has another.
+fn twice_fixable_plan() -> Plan {
+  var plan = plan_from(["Dye, 10 mM", "  Ann, 100 nM, 1480"])
+  plan.kit.error_limit = 2
+  plan
 }
 
 fn plan_for(scene: Scene) -> Plan {
@@ -99,4 +110,117 @@ test "a double click on Undo or Redo is two steps" {
   expect tab.is_visible("1 of 3 made")
   tab.double_click("Redo")
   expect tab.is_visible("3 of 3 made")
+}
+
+test "a double click takes only the suggestion that was clicked" {
+  set_time_limit(120s)
+  tab = open_dye()
+
+  // A shorter window would scroll, and the second click would miss the suggestions.
+  tab.resize(1400, 1000)
+  add(tab, "Ann", "1 uM", "180", from: "Dye")
+  tab.double_click(remedy("Make 2 mL instead"))
+  expect outline_of(tab) == "Dye .Ann" and column(tab, "make") == ["22 µL", "2 mL"]
+  expect tab.texts(css(".mixing dd"))[..2] == ["2 µL", "1998 µL"]
+  tab.click("Undo")
+  expect column(tab, "make")[1] == "200 µL"
+}
+
+test "a double click on Fix all is one press, though a second press would do more" {
+  set_time_limit(120s)
+  tab = open_plan(twice_fixable_plan())
+  tab.double_click("Fix all")
+  once = tab.stored(:local, "plan")
+  tab.click("Undo")
+  expect tab.is_disabled("Undo")
+  tab.click("Fix all")
+  expect tab.stored(:local, "plan") == once
+  tab.click("Fix all")
+  expect tab.stored(:local, "plan") != once
+}
+
+test "a double click removes one tube" {
+  tab = open_lines(["Dye, 1 mM", "  Ann, 500 uM", "    Bo, 50 uM, 180"])
+  tab.click(tube_row("Bo"))
+  tab.double_click("Remove tube")
+  expect column(tab, "name") == ["Dye", "Ann Unused"]
+}
+
+test "a double click removes one pipette" {
+  tab = open_sample()
+  tab.click("Equipment")
+  tab.double_click("Remove P200")
+  expect tab.texts(css(".details strong"))[..2] == ["P20", "P1000"]
+}
+
+test "a double click on Make again throws away one tube" {
+  set_time_limit(120s)
+  tab = open_ticked(ann_and_bo(), [1, 2])
+  tab.click("Bench list")
+  tab.double_click(css("tbody tr:nth-child(1) button", text: "Make again"))
+  expect not tab.is_checked("Made tube 1") and tab.is_checked("Made tube 2")
+}
+
+// Ann is ticked as 180 µL, and then Bo asks for 200 µL of it.
+fn open_with_ann_short() -> BrowserTab {
+  tab = open_dye()
+  add(tab, "Ann", "100 uM", "160", from: "Dye")
+  toggle(tab, [1])
+  add(tab, "Bo", "50 uM", "380", from: "Ann")
+  tab.click("Bench list")
+  tab
+}
+
+fn expect_ann_made_as(tab: BrowserTab, diluent: Str, transfer: Str, makes: Str) {
+  expect tab.is_checked("Made tube 1")
+  expect tab.texts(css("tbody tr:nth-child(1) .amount"))[..3] == [diluent, transfer, makes]
+  expect tab.texts(css(".warnings")) == ["Ann is 200 µL short.", "Ann is 200 µL short."]
+}
+
+test "a bench line's words neither tick nor untick it" {
+  set_time_limit(120s)
+  tab = open_with_ann_short()
+  tab.click(css("#name-1"))
+  expect_ann_made_as(tab, "162 µL", "18 µL", "180 µL")
+  tab.double_click(css("#name-1"))
+  expect_ann_made_as(tab, "162 µL", "18 µL", "180 µL")
+  tab.double_click(css("#name-2"))
+  expect not tab.is_checked("Made tube 2")
+}
+
+test "a double click on a bench line's box counts as one click" {
+  set_time_limit(120s)
+  tab = open_with_ann_short()
+  tab.double_click("Made tube 1")
+  expect not tab.is_checked("Made tube 1")
+  tab.click("Undo")
+  expect_ann_made_as(tab, "162 µL", "18 µL", "180 µL")
+  tab.double_click("Made tube 2")
+  expect tab.is_checked("Made tube 2")
+}
+
+test "a double click on a bench line's words doesn't forget a spill" {
+  set_time_limit(120s)
+  tab = open_dye()
+  add(tab, "Ann", "100 uM", "160", from: "Dye")
+  add(tab, "Bo", "50 uM", "380", from: "Ann")
+  toggle(tab, [1, 2])
+  press(tab, "Bo", "Make again")
+  tab.click("Bench list")
+  tab.double_click(css("#name-1"))
+  expect_ann_made_as(tab, "342 µL", "38 µL", "380 µL")
+}
+
+test "two separate clicks on a box both count, and so do two presses of Space" {
+  set_time_limit(120s)
+  tab = open_with_ann_short()
+  for is_made in [true, false] {
+    tab.click("Made tube 2")
+    expect tab.is_checked("Made tube 2") == is_made
+  }
+
+  for is_made in [true, false] {
+    tab.press_in("Made tube 2", "space")
+    expect tab.is_checked("Made tube 2") == is_made
+  }
 }

@@ -76,12 +76,6 @@ test "a lower error limit flags the tubes that pass it" {
   expect tab.is_visible("The likely error is ±2.12%, and your limit is ±2%.")
 }
 
-test "a double click removes one pipette" {
-  tab = open_equipment()
-  tab.double_click("Remove P200")
-  expect tab.texts(css(".details strong"))[..2] == ["P20", "P1000"]
-}
-
 test "a pipette's bar shows its part of the whole range" {
   tab = open_equipment()
 

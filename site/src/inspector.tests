@@ -81,10 +81,10 @@ test "removing a tube hands its children to its parent" {
   expect outline_of(tab) == "Dye .Ann ..Bo .Cy"
 }
 
-test "a double click removes one tube, and a parent that's left with no purpose says so" {
+test "a parent that's left with no purpose says so" {
   tab = open_lines(["Dye, 1 mM", "  Ann, 500 uM", "    Bo, 50 uM, 180"])
   expect column(tab, "name") == ["Dye", "Ann", "Bo"]
   tab.click(tube_row("Bo"))
-  tab.double_click("Remove tube")
+  tab.click("Remove tube")
   expect column(tab, "name") == ["Dye", "Ann Unused"]
 }

@@ -2,16 +2,11 @@
 import test_tabs { BrowserTab, css }
 import ./helpers { ann_and_bo }
 import ./page_helpers {
-  add, column, enter, left_in, open_dye, open_plan, open_text, open_ticked, outline_of, set, toggle,
+  add, column, enter, left_in, open_plan, open_text, open_ticked, outline_of, press, set, toggle,
   tube_row,
 }
 
 with test_tabs
-
-fn press(tab: BrowserTab, tube: Str, button: Str) {
-  tab.click(tube_row(tube))
-  tab.click(button)
-}
 
 // The transfer, the diluent and the likely error in the tube's panel.
 fn mix_of(tab: BrowserTab, tube: Str) -> List<Text> {
@@ -188,77 +183,11 @@ test "a made tube outlasts a change of equipment, but not a saved copy" {
   expect tab.count(css(".badge.success")) == 0
 }
 
-test "a double click on Make again throws away one tube, and a printout has no such button" {
+test "a printout has no Make again button" {
   set_time_limit(120s)
-  tab = open_ticked(ann_and_bo(), [1, 2])
+  tab = open_ticked(ann_and_bo(), [1])
   tab.click("Bench list")
-  tab.double_click(css("tbody tr:nth-child(1) button", text: "Make again"))
-  expect not tab.is_checked("Made tube 1") and tab.is_checked("Made tube 2")
   expect tab.is_visible("Make again")
   tab.set_printing(true)
   expect not tab.is_visible("Make again")
-}
-
-fn expect_ann_made_as(tab: BrowserTab, diluent: Str, transfer: Str, makes: Str) {
-  expect tab.is_checked("Made tube 1")
-  expect tab.texts(css("tbody tr:nth-child(1) .amount"))[..3] == [diluent, transfer, makes]
-  expect tab.texts(css(".warnings")) == ["Ann is 200 µL short.", "Ann is 200 µL short."]
-}
-
-// Ann is ticked as 180 µL, and then Bo asks for 200 µL of it.
-fn open_with_ann_short() -> BrowserTab {
-  tab = open_dye()
-  add(tab, "Ann", "100 uM", "160", from: "Dye")
-  toggle(tab, [1])
-  add(tab, "Bo", "50 uM", "380", from: "Ann")
-  tab.click("Bench list")
-  tab
-}
-
-test "a bench line's words neither tick nor untick it" {
-  set_time_limit(120s)
-  tab = open_with_ann_short()
-  tab.click(css("#name-1"))
-  expect_ann_made_as(tab, "162 µL", "18 µL", "180 µL")
-  tab.double_click(css("#name-1"))
-  expect_ann_made_as(tab, "162 µL", "18 µL", "180 µL")
-  tab.double_click(css("#name-2"))
-  expect not tab.is_checked("Made tube 2")
-}
-
-test "a double click on a bench line's box counts as one click" {
-  set_time_limit(120s)
-  tab = open_with_ann_short()
-  tab.double_click("Made tube 1")
-  expect not tab.is_checked("Made tube 1")
-  tab.click("Undo")
-  expect_ann_made_as(tab, "162 µL", "18 µL", "180 µL")
-  tab.double_click("Made tube 2")
-  expect tab.is_checked("Made tube 2")
-}
-
-test "a double click on a bench line's words doesn't forget a spill" {
-  set_time_limit(120s)
-  tab = open_dye()
-  add(tab, "Ann", "100 uM", "160", from: "Dye")
-  add(tab, "Bo", "50 uM", "380", from: "Ann")
-  toggle(tab, [1, 2])
-  press(tab, "Bo", "Make again")
-  tab.click("Bench list")
-  tab.double_click(css("#name-1"))
-  expect_ann_made_as(tab, "342 µL", "38 µL", "380 µL")
-}
-
-test "two separate clicks on a box both count, and so do two presses of Space" {
-  set_time_limit(120s)
-  tab = open_with_ann_short()
-  for is_made in [true, false] {
-    tab.click("Made tube 2")
-    expect tab.is_checked("Made tube 2") == is_made
-  }
-
-  for is_made in [true, false] {
-    tab.press_in("Made tube 2", "space")
-    expect tab.is_checked("Made tube 2") == is_made
-  }
 }

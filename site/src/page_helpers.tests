@@ -42,13 +42,6 @@ pub fn troubled_plan() -> Plan {
   Plan { ..plan, diluent: "PBS", stock_on_hand: volume("50") }
 }
 
-// Ann is still imprecise after its first suggestion, and then has another.
-pub fn twice_fixable_plan() -> Plan {
-  var plan = plan_from(["Dye, 10 mM", "  Ann, 100 nM, 1480"])
-  plan.kit.error_limit = 2
-  plan
-}
-
 pub const anns_warnings: List<Text> = [
   "The transfer of 0.3 µL is too small for any of your pipettes.",
   "The 300 mL of PBS is too large for any of your pipettes. It would take 12 equal fills of the 25 mL pipette.",
@@ -74,9 +67,17 @@ pub fn open_text(tab: BrowserTab, text: Str) {
 
 pub fn tube_row(name: Str) -> Text { css(".tube-line .label", text: name) }
 
+pub fn remedy(title: Str) -> Text { css(".remedy strong", text: title) }
+
 pub fn set(tab: BrowserTab, tube: Str, field: Str, text: Str) {
   tab.click(tube_row(tube))
   enter(tab, field, text)
+}
+
+// Presses a button in the tube's panel.
+pub fn press(tab: BrowserTab, tube: Str, button: Str) {
+  tab.click(tube_row(tube))
+  tab.click(button)
 }
 
 // Without `from`, the form keeps the parent that it has, which is "Best parent" at first.

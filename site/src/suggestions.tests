@@ -1,13 +1,10 @@
 import test_tabs { BrowserTab, css, open_tab }
 import ./helpers { plan_from, volume }
 import ./page_helpers {
-  add, column, enter, open_dye, open_lines, open_plan, open_sample, outline_of, tube_row,
-  twice_fixable_plan,
+  column, enter, open_lines, open_plan, open_sample, outline_of, remedy, tube_row,
 }
 
 with test_tabs
-
-fn remedy(title: Str) -> Text { css(".remedy strong", text: title) }
 
 fn open_with_stock(on_hand: Str, lines: [Str]) -> BrowserTab {
   open_plan(Plan { ..plan_from(lines), diluent: "PBS", stock_on_hand: volume(on_hand) })
@@ -128,31 +125,4 @@ test "the advice doesn't ask for more stock if no amount would help" {
   tab.click(tube_row("Ann"))
   expect tab.texts(css(".advice"))
     == ["No simple change cures this. Try another volume, or add a pipette under Equipment."]
-}
-
-test "a double click takes only the suggestion that was clicked" {
-  set_time_limit(120s)
-  tab = open_dye()
-
-  // A shorter window would scroll, and the second click would miss the suggestions.
-  tab.resize(1400, 1000)
-  add(tab, "Ann", "1 uM", "180", from: "Dye")
-  tab.double_click(remedy("Make 2 mL instead"))
-  expect outline_of(tab) == "Dye .Ann" and column(tab, "make") == ["22 µL", "2 mL"]
-  expect tab.texts(css(".mixing dd"))[..2] == ["2 µL", "1998 µL"]
-  tab.click("Undo")
-  expect column(tab, "make")[1] == "200 µL"
-}
-
-test "a double click on Fix all is one press, though a second press would do more" {
-  set_time_limit(120s)
-  tab = open_plan(twice_fixable_plan())
-  tab.double_click("Fix all")
-  once = tab.stored(:local, "plan")
-  tab.click("Undo")
-  expect tab.is_disabled("Undo")
-  tab.click("Fix all")
-  expect tab.stored(:local, "plan") == once
-  tab.click("Fix all")
-  expect tab.stored(:local, "plan") != once
 }
