@@ -3,7 +3,7 @@ import json
 import test_tabs { css, open_blank_tab }
 import ./helpers { plan_from, volume }
 import ./page_helpers {
-  anns_warnings, downloaded, enter, open_lines, open_plan, open_sample, troubled_plan, tube_row,
+  anns_warnings, downloaded, open_lines, open_plan, open_sample, troubled_plan,
 }
 import ./plan { Plan }
 
@@ -97,32 +97,6 @@ test "a printout has every step of the largest plan, and no buttons" {
   expect tab.is_visible("Print")
   tab.set_printing(true)
   expect tab.count(css("tbody tr")) == 199 and not tab.is_visible("Print")
-}
-
-test "ticks outlast a reload, until they're cleared" {
-  tab = open_sample()
-  tab.click("Bench list")
-  for target in ["Made tube 1", "Made tube 2", "Made tube 3", "Made tube 3"] { tab.click(target) }
-  tab.reload()
-  tab.click("Bench list")
-  expect tab.is_visible("2 of 3 made") and not tab.is_checked("Made tube 3")
-  tab.click("Clear ticks")
-  expect not tab.is_checked("Made tube 1")
-}
-
-test "a tube that was made stays ticked if the plan now needs more of it" {
-  tab = open_sample()
-  tab.click("Bench list")
-  tab.click("Made tube 1")
-  tab.click("Made tube 3")
-  tab.click("Plan")
-  tab.click(tube_row("Bo"))
-  enter(tab, "Volume needed", "4 mL")
-  tab.click("Bench list")
-  expect tab.is_checked("Made tube 1") and tab.is_checked("Made tube 3")
-  expect tab.texts(css(".warnings"))[..2] == ["Ann is 390 µL short.", "Ann is 390 µL short."]
-  tab.click("Undo")
-  expect tab.is_checked("Made tube 1") and tab.count(css(".warnings")) == 1
 }
 
 test "the last column fits on a sheet of paper, however long a name is" {

@@ -1,4 +1,5 @@
-// Follows real glassware through drawn mornings, by the ticket's words, and holds the plan to it.
+// Follows real glassware through drawn mornings, by README.md's rules for made tubes, and holds the
+// plan to it. It's a model, so it keeps its own count of what's in each tube.
 import random
 import ./edits
 import ./family { Family, Refusal, Tube, stock }

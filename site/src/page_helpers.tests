@@ -96,6 +96,12 @@ pub fn toggle(tab: BrowserTab, numbers: [Int]) {
   tab.click("Plan")
 }
 
+// The tubes that are ticked. It opens the bench list to look.
+pub fn ticked(tab: BrowserTab) -> List<Text> {
+  tab.click("Bench list")
+  tab.texts(css(".made strong"))
+}
+
 // Presses Download CSV, and stays on the bench list.
 pub fn downloaded(tab: BrowserTab) -> List<Row> {
   tab.click("Bench list")

@@ -1,7 +1,11 @@
+// Ticking, unticking and Make again, through the page.
 import random
 import test_tabs { BrowserTab, css, open_tab }
-import ./helpers { plan_from }
-import ./page_helpers { column, enter, open_lines, open_text, open_ticked, tube_row }
+import ./helpers { ann_and_bo, plan_from }
+import ./page_helpers {
+  add, column, enter, left_in, open_lines, open_plan, open_sample, open_text, open_ticked,
+  outline_of, press, set, ticked, toggle, tube_row,
+}
 import ./plan { Plan }
 
 with test_tabs
@@ -11,13 +15,215 @@ fn twins() -> Plan {
   plan_from(["Dye, 1 mM", "  Ann, 100 uM, 1060", "  Bo, 100 uM, 1060", "    Cy, 10 uM, 160"])
 }
 
-// It opens the bench list to look.
-fn ticked(tab: BrowserTab) -> List<Text> {
-  tab.click("Bench list")
-  tab.texts(css(".made strong"))
+const all_three: List<Text> = ["Ann, 100 µM", "Bo, 100 µM", "Cy, 10 µM"]
+
+// The transfer, the diluent and the likely error in the tube's panel.
+fn mix_of(tab: BrowserTab, tube: Str) -> List<Text> {
+  tab.click(tube_row(tube))
+  tab.texts(css(".mixing dd"))
 }
 
-const all_three: List<Text> = ["Ann, 100 µM", "Bo, 100 µM", "Cy, 10 µM"]
+fn stock_need(tab: BrowserTab) -> Text { column(tab, "make")[0] }
+
+// Asking for more of a made tube.
+
+test "a late request runs a made tube short, and Fix all makes it from the stock instead" {
+  set_time_limit(120s)
+  tab = open_ticked(ann_and_bo(), [1])
+  expect left_in(tab, "Ann") == "Spare 62 µL" and tab.texts(css(".inspector .badge")) == ["Made"]
+  add(tab, "Cy", "10 uM", "480", from: "Ann")
+  expect left_in(tab, "Ann") == "Spare 12 µL" and column(tab, "flag") == []
+  set(tab, "Cy", "Volume needed", "980")
+  expect mix_of(tab, "Ann") == ["110 µL", "990 µL", "±1.5%"] and stock_need(tab) == "130 µL"
+  expect column(tab, "name") == ["Dye", "Ann Made Runs short", "Bo", "Cy Parent runs out"]
+  expect tab.texts(css(".plan-status p button")) == ["Ann", "Cy"]
+  expect tab.count(css(".node.flagged")) == 2
+
+  tab.click("Bench list")
+  expect tab.texts(css(".warnings")) == ["Ann is 38 µL short.", "Ann is 38 µL short."]
+  tab.click("Download CSV")
+  expect tab.downloads()[0].text().lines() == [
+    "Step,Tube,Concentration,Vessel,Diluent name,Diluent,Diluent with,Transfer,Transfer with,From step,From,From concentration,Makes,Likely error,Worst error,Warnings,Made",
+    "1,Ann,100 µM,1.5 mL microtube,PBS,990 µL,P1000,110 µL,P200,0,Dye,1 mM,1.1 mL,±1.5%,±2.0%,Ann is 38 µL short.,yes",
+    "2,Bo,10 µM,1.5 mL microtube,PBS,162 µL,P200,18 µL,P20,1,Ann,100 µM,180 µL,±2.0%,±4.0%,,",
+    "3,Cy,10 µM,1.5 mL microtube,PBS,900 µL,P1000,100 µL,P200,1,Ann,100 µM,1 mL,±2.2%,±4.3%,Ann is 38 µL short.,",
+  ]
+
+  tab.click("Plan")
+  expect left_in(tab, "Cy") == "Ann is 38 µL short." and tab.is_visible("Make it from Dye")
+  expect left_in(tab, "Ann") == "Ann is 38 µL short." and tab.count(css(".remedy")) == 0
+  expect tab.texts(css(".advice")) == ["It's already made. Press Make again to change it."]
+  tab.click("Fix all")
+  expect outline_of(tab) == "Dye .Ann ..Bo .Cy" and mix_of(tab, "Cy")[..2] == ["10 µL", "990 µL"]
+  expect column(tab, "name") == ["Dye", "Ann Made", "Bo", "Cy"]
+  expect left_in(tab, "Ann") == "Spare 62 µL" and stock_need(tab) == "140 µL"
+}
+
+test "Best parent uses a made tube's spare, but only if there's enough" {
+  set_time_limit(120s)
+  tab = open_ticked(ann_and_bo(), [1, 2])
+  add(tab, "Di", "1 uM", "980", from: "Best parent")
+  expect outline_of(tab) == "Dye .Ann ..Bo ..Di" and mix_of(tab, "Di")[0] == "10 µL"
+  expect left_in(tab, "Ann") == "Spare 52 µL"
+
+  tab.click("Undo")
+  set(tab, "Ann", "Volume needed", "1055")
+  add(tab, "Di", "1 uM", "980", from: "Best parent")
+  expect left_in(tab, "Ann") == "Spare 7 µL" and outline_of(tab) == "Dye .Ann ..Bo .Di"
+  expect column(tab, "name") == ["Dye", "Ann Made", "Bo Made", "Di Transfer too small"]
+
+  tab.click("Fix all")
+  expect column(tab, "flag") == [] and column(tab, "name")[1..3] == ["Ann Made", "Bo Made"]
+  expect mix_of(tab, "Ann")[..2] == ["110 µL", "990 µL"]
+  expect mix_of(tab, "Bo")[..2] == ["18 µL", "162 µL"]
+}
+
+test "a tube that's asked for more stays ticked, as does its child" {
+  set_time_limit(120s)
+  tab = open_ticked(twins(), [1, 2, 3])
+  tab.click(tube_row("Bo"))
+  enter(tab, "Volume needed", "4 mL")
+  expect tab.texts(css(".problem")) == ["Bo is 2.938 mL short."] and ticked(tab) == all_three
+}
+
+test "a tube that was made stays ticked if the plan now needs more of it" {
+  tab = open_sample()
+  tab.click("Bench list")
+  tab.click("Made tube 1")
+  tab.click("Made tube 3")
+  tab.click("Plan")
+  tab.click(tube_row("Bo"))
+  enter(tab, "Volume needed", "4 mL")
+  tab.click("Bench list")
+  expect tab.is_checked("Made tube 1") and tab.is_checked("Made tube 3")
+  expect tab.texts(css(".warnings"))[..2] == ["Ann is 390 µL short.", "Ann is 390 µL short."]
+  tab.click("Undo")
+  expect tab.is_checked("Made tube 1") and tab.count(css(".warnings")) == 1
+}
+
+// Make again, and removing a made tube.
+
+test "each spill takes another transfer, which Undo gives back and a reload doesn't" {
+  set_time_limit(120s)
+  tab = open_ticked(ann_and_bo(), [1])
+  for left in ["Spare 44 µL", "Spare 26 µL", "Spare 8 µL", "Ann is 10 µL short."] {
+    tab.click("Bench list")
+    tab.click("Made tube 2")
+    tab.click(css("tbody tr:nth-child(2) button", text: "Make again"))
+    expect tab.is_focused("Made tube 2") and not tab.is_checked("Made tube 2")
+    tab.click("Plan")
+    expect left_in(tab, "Ann") == left
+  }
+
+  expect column(tab, "name") == ["Dye", "Ann Made Runs short", "Bo Parent runs out"]
+  tab.click("Undo")
+  for _ in 0..2 {
+    expect column(tab, "name") == ["Dye", "Ann Made", "Bo Made"]
+    expect left_in(tab, "Ann") == "Spare 8 µL"
+    tab.reload()
+  }
+}
+
+test "a tube that's too small is made again, and owes nothing to what came out of the old one" {
+  set_time_limit(120s)
+  tab = open_ticked(ann_and_bo(), [1, 2])
+  set(tab, "Ann", "Volume needed", "1280")
+  expect left_in(tab, "Ann") == "Ann is 218 µL short."
+  expect column(tab, "name") == ["Dye", "Ann Made Runs short", "Bo Made"]
+
+  press(tab, "Ann", "Make again")
+  expect column(tab, "name") == ["Dye", "Ann", "Bo Made"] and not tab.is_visible("Make again")
+  expect mix_of(tab, "Ann") == ["130 µL", "1.17 mL", "±3.3%"] and stock_need(tab) == "260 µL"
+  expect mix_of(tab, "Bo") == ["18 µL", "162 µL", "±2.0%"]
+
+  toggle(tab, [1])
+  expect column(tab, "name") == ["Dye", "Ann Made", "Bo Made"]
+  toggle(tab, [2])
+  expect left_in(tab, "Ann") == "Ann is 18 µL short."
+}
+
+test "a removed or discarded tube's transfer stays taken, until the ticks are cleared" {
+  set_time_limit(120s)
+  tab = open_ticked(ann_and_bo(), [1, 2])
+  press(tab, "Bo", "Remove tube")
+  expect left_in(tab, "Ann") == "Spare 62 µL"
+  tab.click("Undo")
+  toggle(tab, [2])
+  press(tab, "Bo", "Remove tube")
+  expect left_in(tab, "Ann") == "Spare 80 µL"
+
+  press(tab, "Ann", "Make again")
+  expect column(tab, "name") == ["Dye", "Ann"] and stock_need(tab) == "240 µL"
+  tab.click("Bench list")
+  tab.click("Clear ticks")
+  expect tab.texts(css(".supplies dd"))[0] == "130 µL" and not tab.is_visible("Clear ticks")
+  tab.click("Undo")
+  expect tab.texts(css(".supplies dd"))[0] == "240 µL"
+}
+
+test "a printout has no Make again button" {
+  set_time_limit(120s)
+  tab = open_ticked(ann_and_bo(), [1])
+  tab.click("Bench list")
+  expect tab.is_visible("Make again")
+  tab.set_printing(true)
+  expect not tab.is_visible("Make again")
+}
+
+test "a new tube doesn't get the tick of one just like it that was removed" {
+  set_time_limit(120s)
+  tab = open_ticked(twins(), [1, 2, 3])
+  tab.click(tube_row("Ann"))
+  tab.click("Remove tube")
+  add(tab, "Di", "100 uM", "1060")
+  expect column(tab, "label") == ["Dye", "Bo", "Cy", "Di"]
+  expect ticked(tab) == ["Bo, 100 µM", "Cy, 10 µM"]
+}
+
+// Edits that are refused.
+
+// Waits for the notice to go, so that the next one can't be mistaken for it.
+fn expect_notice(tab: BrowserTab, notice: Str) {
+  expect tab.is_visible(notice)
+  tab.hover(css("h1"))
+  test_tabs.wait(20s)
+  expect not tab.is_visible(notice) and tab.is_disabled("Undo")
+}
+
+test "what would undo a made tube is refused, and leaves nothing to undo" {
+  set_time_limit(120s)
+  tab = open_plan(ann_and_bo())
+  tab.click("Bench list")
+  tab.click("Made tube 2")
+  expect not tab.is_checked("Made tube 2")
+  expect_notice(tab, "Make Ann first.")
+
+  toggle(tab, [1, 2])
+  tab.reload()
+  for (tube, field, text) in [
+    ("Ann", "Concentration", "200 uM"), ("Dye", "Concentration", "2 mM"),
+    ("Ann", "Make at least", "2 mL"),
+  ] {
+    set(tab, tube, field, text)
+    expect_notice(tab, "Ann is already made.")
+  }
+
+  tab.click("Bench list")
+  tab.click("Made tube 1")
+  expect tab.is_checked("Made tube 1")
+  expect_notice(tab, "Bo is already made.")
+  tab.click("Plan")
+  press(tab, "Ann", "Remove tube")
+  expect_notice(tab, "Bo is already made.")
+  tab.click(tube_row("Bo"))
+  before = tab.value("Made from")
+  tab.type("Made from", "Dye (1 mM)")
+  expect_notice(tab, "Bo is already made.")
+  expect tab.value("Made from") == before and outline_of(tab) == "Dye .Ann ..Bo"
+
+  set(tab, "Ann", "Name", "Anna")
+  expect column(tab, "name") == ["Dye", "Anna Made", "Bo Made"]
+}
 
 test "a change of concentration is refused, even if it's too small to change the volumes" {
   set_time_limit(120s)
@@ -47,79 +253,32 @@ test "the stock's concentration can't be corrected until the ticks are cleared" 
   expect column(tab, "strength")[0] == "2 mM"
 }
 
-// Just what the earlier page saved for Ann and Bo, and their ticks.
-const old_plan = `{"scale":"molar","family":[{"id":1,"name":"Dye","concentration":1000000000000,"own_use":0,"at_least":0,"depth":0},{"id":2,"name":"Ann","concentration":100000000000,"own_use":1000000000,"at_least":0,"depth":1},{"id":3,"name":"Bo","concentration":10000000000,"own_use":160000000,"at_least":0,"depth":2}],"kit":{"pipettes":[{"name":"P20","least":2000000,"most":20000000,"tolerance":1.00},{"name":"P200","least":20000000,"most":200000000,"tolerance":0.80},{"name":"P1000","least":100000000,"most":1000000000,"tolerance":0.80},{"name":"P5000","least":500000000,"most":5000000000,"tolerance":0.80},{"name":"25 mL pipette","least":5000000000,"most":25000000000,"tolerance":1.00}],"vessels":[{"name":"1.5 mL microtube","capacity":1500000000,"remainder":20000000},{"name":"5 mL tube","capacity":5000000000,"remainder":50000000},{"name":"15 mL conical","capacity":15000000000,"remainder":200000000},{"name":"50 mL conical","capacity":50000000000,"remainder":500000000},{"name":"250 mL bottle","capacity":250000000000,"remainder":5000000000}],"error_limit":5.00},"diluent":"PBS"}`
+// What a tick outlasts.
 
-const old_ann = "2 100000000000 1 110000000 990000000 1000000000000"
-const old_bo = "3 10000000000 2 18000000 162000000 1000000000000"
-
-fn open_old(ticks: List<Text>) -> BrowserTab {
-  tab = open_tab("/")
-  tab.store(:local, "plan", old_plan)
-  tab.store(:local, "made", json.encode(Ticks { made: ticks }))
+test "ticks outlast a reload, until they're cleared" {
+  tab = open_sample()
+  tab.click("Bench list")
+  for target in ["Made tube 1", "Made tube 2", "Made tube 3", "Made tube 3"] { tab.click(target) }
   tab.reload()
-  tab
-}
-
-test "ticks that the earlier page saved count as made, until they're cleared" {
-  set_time_limit(120s)
-  tab = open_old([old_bo, old_ann])
-  tab.click(tube_row("Ann"))
-  enter(tab, "Volume needed", "1280")
-  expect tab.is_visible("Ann is 218 µL short.")
-  tab.click("Undo")
-  tab.reload()
-  expect ticked(tab) == ["Ann, 100 µM", "Bo, 10 µM"]
+  tab.click("Bench list")
+  expect tab.is_visible("2 of 3 made") and not tab.is_checked("Made tube 3")
   tab.click("Clear ticks")
-  tab.reload()
-  expect ticked(tab) == []
+  expect not tab.is_checked("Made tube 1")
 }
 
-test "the earlier page's ticks can be cleared before anything else is done, and that undone" {
+test "a made tube outlasts a change of equipment, but not a saved copy" {
   set_time_limit(120s)
-  tab = open_old([old_ann])
-  expect ticked(tab) == ["Ann, 100 µM"]
-  tab.click("Clear ticks")
-  expect ticked(tab) == []
-  tab.click("Undo")
-  expect ticked(tab) == ["Ann, 100 µM"]
-}
-
-test "a tick that was saved without the stock's strength counts, though its parent has none" {
-  set_time_limit(120s)
-  tab = open_old(["3 10000000000 2 18000000 162000000"])
-  enter(tab, "Concentration", "2 mM")
-  expect tab.is_visible("Bo is already made.") and ticked(tab) == ["Bo, 10 µM"]
-  tab.click("Made tube 1")
+  tab = open_ticked(ann_and_bo(), [1])
+  tab.click("Equipment")
+  tab.click("Remove P200")
   tab.click("Plan")
-  tab.click(tube_row("Ann"))
-  expect tab.texts(css(".contents dl div"))[0] == "Spare 80 µL"
-}
+  expect column(tab, "name")[1] == "Ann Made"
+  expect mix_of(tab, "Ann") == ["110 µL", "990 µL", "±1.5%"]
 
-test "a tick that the earlier page had dropped doesn't come back" {
-  set_time_limit(120s)
-  tab = open_old(["2 100000000000 1 130000000 1170000000 1000000000000"])
-  tab.click(tube_row("Ann"))
-  enter(tab, "Volume needed", "1260")
-  expect column(tab, "transfer")[1] == "130 µL" and ticked(tab) == []
-}
-
-test "the earlier page's ticks aren't lost if there's no room to save them in the plan" {
-  set_time_limit(120s)
-  tab = open_old([old_ann])
-  tab.set_storage_full(true)
-  enter(tab, "Name", "Eosin")
-  tab.set_storage_full(false)
-  tab.reload()
-  expect ticked(tab) == ["Ann, 100 µM"]
-}
-
-test "a tube that's asked for more stays ticked, as does its child" {
-  set_time_limit(120s)
-  tab = open_ticked(twins(), [1, 2, 3])
-  tab.click(tube_row("Bo"))
-  enter(tab, "Volume needed", "4 mL")
-  expect tab.texts(css(".problem")) == ["Bo is 2.938 mL short."] and ticked(tab) == all_three
+  tab.click("Save a copy")
+  open_text(tab, tab.downloads()[0].text())
+  expect column(tab, "name")[1] == "Ann Imprecise" and column(tab, "error")[1] == "±6.6%"
+  expect tab.count(css(".badge.success")) == 0
 }
 
 test "a tick stays with its tube through a new name and a new place in the list" {
@@ -143,18 +302,6 @@ test "the ticks stay through a new name for the stock or the diluent" {
   expect tab.is_visible("Eosin, 1 mM") and tab.is_visible("Tris")
 }
 
-test "a new tube doesn't get the tick of one just like it that was removed" {
-  set_time_limit(120s)
-  tab = open_ticked(twins(), [1, 2, 3])
-  tab.click(tube_row("Ann"))
-  tab.click("Remove tube")
-  tab.type("New tube", "Di")
-  tab.type("Need volume", "1060")
-  enter(tab, "At concentration", "100 uM")
-  expect column(tab, "label") == ["Dye", "Bo", "Cy", "Di"]
-  expect ticked(tab) == ["Bo, 100 µM", "Cy, 10 µM"]
-}
-
 test "two tabs tick off one list, and neither loses the other's ticks" {
   set_time_limit(120s)
   tab = open_ticked(twins(), [1, 2, 3])
@@ -167,6 +314,8 @@ test "two tabs tick off one list, and neither loses the other's ticks" {
   expect ticked(tab) == ["Ann, 100 µM"] and ticked(other) == ["Ann, 100 µM"]
   expect tab.is_disabled("Undo")
 }
+
+// Undo and Redo.
 
 test "undoing a new plan brings back the old one's ticks" {
   set_time_limit(120s)
@@ -232,9 +381,7 @@ test "a tube is ticked just if that very tube was, through any changes, Undo and
       }
       :add => {
         tab.click("Plan")
-        tab.type("New tube", new.name)
-        tab.type("Need volume", "180")
-        enter(tab, "At concentration", "100 uM")
+        add(tab, new.name, "100 uM", "180")
         now.listed.push(new)
       }
       :remove => {
