@@ -226,8 +226,14 @@ fn report_on(plan: Plan) -> Text {
     .join("\n")
 }
 
-// The digest was taken from the page as it was before a ticked tube counted as made.
-test "with nothing ticked or taken, every volume, flag and suggestion is as it was" {
+// The digest records what the page answers, and doesn't say that the answers are right. If this
+// fails, see which of them changed, with the last good commit in place of HEAD:
+//
+//     stet eval site/src/remedies.stet --since HEAD 'report_on(draw_plan(u32(each(0..100)), 12))'
+//
+// Unless you meant to change those answers, or `draw_plan` or `report_on`, mend the code. If you
+// did, check a few by hand, put the new digest here, and say why in the commit.
+test "no volume, flag or suggestion changes unnoticed, in 100 plans with nothing ticked" {
   set_time_limit(120s)
   reports = List.filled_by(100, seed => report_on(draw_plan(u32(seed), 12)))
   expect codec.hex(sha256.sha256(reports.join("\n")))
