@@ -1,14 +1,14 @@
 import test_tabs { css, role }
-import ./page_helpers { column, open_dye, open_sample, outline_of, tube_row }
+import ./page_helpers {
+  column, downloaded, enter, open_dye, open_lines, open_sample, outline_of, paste_list, tube_row,
+}
 
 with test_tabs
 
 test "a pasted list is added whole or not at all, as one step to undo" {
   set_time_limit(120s)
   tab = open_sample()
-  tab.click("Paste a list")
-  tab.type("Tubes to add", "Di, 100 uM, 180\nEd, 3 mM, 1 mL")
-  tab.click("Add tubes")
+  paste_list(tab, "Di, 100 uM, 180\nEd, 3 mM, 1 mL")
   expect tab.texts(role(:alert)) == ["Ed (3 mM) would be stronger than its parent, Dye (1 mM)."]
 
   tab.type("Tubes to add", "Di, 100 uM, 180\nEd, 300 uM, 1 mL")
@@ -21,14 +21,40 @@ test "a pasted list is added whole or not at all, as one step to undo" {
 test "a pasted decimal comma keeps the dialog open, with its line named and nothing added" {
   set_time_limit(120s)
   tab = open_dye()
-  tab.click("Paste a list")
-  tab.type("Tubes to add", "Ann, 50 uM, 200\n0,5 uM, 200")
-  tab.click("Add tubes")
+  paste_list(tab, "Ann, 50 uM, 200\n0,5 uM, 200")
   expect tab.texts(role(:alert))
     == ["Line 2: Use a point for decimals, or a space after the comma if that was a name."]
   expect tab.count(role(:dialog)) == 1
   tab.click("Cancel")
   expect outline_of(tab) == "Dye" and tab.is_disabled("Undo")
+}
+
+test "a pasted list is read in the plan's own kind of concentration" {
+  set_time_limit(120s)
+  tab = open_dye()
+  tab.click("New plan")
+  tab.type("Stock name", "SYBR")
+  enter(tab, "Stock concentration", "100x")
+  paste_list(tab, "Gel, 10x, 880\nBath, 1x, 980")
+  headings = ["Tube", "Concentration", "Transfer", "From", "From concentration", "Diluent"]
+  expect downloaded(tab).map(row => headings.map(it => row.under(it)).join(", "))
+    == ["Gel, 10×, 90 µL, SYBR, 100×, 810 µL", "Bath, 1×, 10 µL, SYBR, 100×, 990 µL"]
+
+  tab.click("Plan")
+  paste_list(tab, "Cy, 1 uM, 100")
+  expect tab.texts(role(:alert)) == ["Line 1: Give the concentration in ×."]
+}
+
+test "a pasted list may take the plan to 200 tubes, and no further" {
+  set_time_limit(120s)
+  tab = open_lines(["Dye, 1 mM"] + List.filled(198, "  Ann, 100 uM, 180"))
+  paste_list(tab, "Bo, 100 uM, 180\nCy, 100 uM, 180")
+  expect tab.texts(role(:alert)) == ["A plan can have 200 tubes at most."]
+
+  tab.type("Tubes to add", "Bo, 100 uM, 180")
+  tab.click("Add tubes")
+  tab.click("Bench list")
+  expect tab.count(css("tbody tr")) == 199
 }
 
 test "a series hangs from the selected tube, and each of its tubes holds enough for the next" {

@@ -1,5 +1,5 @@
 import test_tabs { BrowserTab, css, role }
-import ./page_helpers { column, enter, open_sample }
+import ./page_helpers { add, column, enter, open_dye, open_sample }
 
 with test_tabs
 
@@ -49,6 +49,25 @@ test "a vessel's remainder goes into every tube that's made in it" {
   // Bo is 160 + 100, and Ann is 960 + 26 + 100 rounded up.
   tab.click("Plan")
   expect column(tab, "make")[1..] == ["1.1 mL", "260 µL", "280 µL"]
+}
+
+test "a new vessel is listed by its size, and is used by a tube that fits in it" {
+  set_time_limit(120s)
+  tab = open_dye()
+  add(tab, "Ann", "100 uM", "175")
+  expect tab.texts(css(".mixing dd"))[..2] == ["20 µL", "180 µL"]
+  expect tab.texts(css(".contents h3")) == ["Make 200 µL · 1.5 mL microtube"]
+
+  tab.click("Equipment")
+  tab.click("Add a vessel")
+  fill(tab, [("Name", "PCR tube"), ("Capacity", "200"), ("Unusable remainder", "5")])
+  expect tab.texts(css("section:last-child .details strong"))[0] == "PCR tube"
+
+  tab.click("Plan")
+  expect tab.texts(css(".mixing dd"))[..2] == ["18 µL", "162 µL"]
+  tab.click("Bench list")
+  supplies = tab.texts(css(".supplies dd"))
+  expect supplies[0] == "23 µL" and supplies[3] == "1 × PCR tube"
 }
 
 test "a pipette that makes no sense is refused" {

@@ -71,3 +71,13 @@ test "the earlier page's ticks aren't lost if there's no room to save them in th
   tab.reload()
   expect ticked(tab) == ["Ann, 100 µM"]
 }
+
+test "the earlier page's ticks can be cleared even while nothing can be saved" {
+  set_time_limit(120s)
+  tab = open_old([old_ann])
+  tab.set_storage_full(true)
+  enter(tab, "Name", "Eosin")
+  expect ticked(tab) == ["Ann, 100 µM"]
+  tab.click("Clear ticks")
+  expect ticked(tab) == []
+}

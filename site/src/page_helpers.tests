@@ -89,6 +89,12 @@ pub fn add(tab: BrowserTab, name: Str, strength: Str, need: Str, from: Str? = no
   tab.click("Add")
 }
 
+pub fn paste_list(tab: BrowserTab, lines: Str) {
+  tab.click("Paste a list")
+  tab.type("Tubes to add", lines)
+  tab.click("Add tubes")
+}
+
 // Ticks or unticks these steps, and goes back to the Plan screen.
 pub fn toggle(tab: BrowserTab, numbers: [Int]) {
   tab.click("Bench list")

@@ -1,7 +1,7 @@
 import test_tabs { BrowserTab, css, open_tab }
 import ./helpers { plan_from, volume }
 import ./page_helpers {
-  column, enter, open_lines, open_plan, open_sample, outline_of, remedy, tube_row,
+  column, downloaded, enter, open_lines, open_plan, open_sample, outline_of, remedy, tube_row,
 }
 
 with test_tabs
@@ -64,6 +64,23 @@ test "the example is fixed at one press, and one Undo takes it all back" {
   expect column(tab, "label").size == 12 and column(tab, "flag") == []
   tab.click("Undo")
   expect column(tab, "label").size == 9 and tab.is_visible("2 tubes need attention")
+}
+
+test "the summary names five flagged tubes, and Fix all may cure seven with no new one" {
+  set_time_limit(120s)
+  var lines: List<Text> = ["Dye, 1 mM"]
+  for name in ["Ann", "Bo", "Cy", "Di", "Ed", "Flo", "Gus"] { lines.push("  {name}, 990 uM, 80") }
+  tab = open_lines(lines)
+  expect tab.texts(css(".plan-status p")) == ["7 tubes need attention Ann Bo Cy Di Ed and 2 more"]
+
+  tab.click("Fix all")
+  expect tab.is_visible("Took the best suggestions, which needed no new tubes.")
+  expect tab.is_visible("Ready. Every volume is within a pipette's range.")
+  tab.click(tube_row("Bo"))
+  expect tab.is_visible("Ann, undiluted") and column(tab, "make")[0] == "713 µL"
+  mixes = downloaded(tab)
+    .map(row => "{row.under("Transfer")} of {row.under("From")} into {row.under("Diluent")}")
+  expect mixes == ["693 µL of Dye into 7 µL"] + List<Text>.filled(6, "100 µL of Ann into 0 µL")
 }
 
 test "a short stock isn't made shorter, and the cure is offered once there's enough" {
