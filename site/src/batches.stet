@@ -77,7 +77,7 @@ view SeriesDialog(on.close) {
       if @transfer.is_blank() {
         requests.add_series(store.plan.family, parent, series())
       } else {
-        requests.add_even_series(
+        requests.add_series_with_setting(
           store.plan,
           parent,
           series(),

@@ -58,13 +58,13 @@ spec fn warns_of_all(warnings: Str, step: Step, plan: Plan) -> Bool {
 
 // It's still to be made and still in its series, but not with the volumes that the series gave it.
 pub spec fn is_off_its_setting(step: Step) -> Bool {
-  preset = step.tube.preset else return false
-  step.tube.made is none and step.tube.at_least > 0 and step.recipe.mix != preset.mix
+  setting = step.tube.setting else return false
+  step.tube.made is none and step.tube.at_least > 0 and step.recipe.mix != setting.mix
 }
 
 pub spec fn names_setting(warnings: [u8], tube: Tube, plan: Plan) -> Bool {
-  preset = tube.preset else return false
-  (transfer, diluent) = (volume_text(preset.mix.transfer), volume_text(preset.mix.diluent))
+  setting = tube.setting else return false
+  (transfer, diluent) = (volume_text(setting.mix.transfer), volume_text(setting.mix.diluent))
   warnings.ends_with("Off its series' setting of {transfer} into {diluent} of {plan.diluent}.")
 }
 

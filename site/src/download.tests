@@ -1,6 +1,6 @@
 import random
 import ./helpers {
-  Row, disturb, draw_series, draw_plan, even_series, molar, plan_from, rows_of, volume, with_need,
+  Row, disturb, draw_series, draw_plan, std_series, molar, plan_from, rows_of, volume, with_need,
   with_ticks,
 }
 import ./units
@@ -47,7 +47,7 @@ test "the Made column says which tubes are made" {
 }
 
 test "a series' setting is named after a tube's other warnings" {
-  plan = Plan { ..with_need(even_series(2, "500", "1000", "1"), 2, "1 mL"), diluent: "PBS" }
+  plan = Plan { ..with_need(std_series(2, "500", "1000", "1"), 2, "1 mL"), diluent: "PBS" }
   expect rows_of(as_csv(plan))[1].under("Warnings")
     == "The transfer of 1.1 µL is too small for any of your pipettes. Off its series' setting of 1 µL into 999 µL of PBS."
 }

@@ -1,9 +1,9 @@
 // The outline of tubes. A Family can only be made by `Family.of`, so none ever breaks the claims
 // below, whether it comes from an edit, a suggestion or a saved file.
+import json { Json }
 import ./made { Made, label_for }
-import ./presets { Preset }
+import ./setting { TubeSetting }
 import ./units { Concentration, Volume }
-import ./volumes { Mix }
 
 pub const max_tubes = 200
 
@@ -20,8 +20,8 @@ pub data Tube {
   own_use: Volume = 0,
   // The least to make, however little is needed. Making more gives a transfer that's measurable.
   at_least: Volume = 0,
-  // It's none unless the tube was added in a series with a Transfer.
-  preset: Preset? = none,
+  // It's none unless the tube was added in a series with a Transfer. setting.stet explains it.
+  setting: TubeSetting? = none,
   // What can't be drawn from the bottom, if it isn't what's usual for the tube's vessel.
   remainder: Volume? = none,
   // How far the tube is indented.
@@ -31,6 +31,8 @@ pub data Tube {
   // What was taken from it for tubes that have since been removed or thrown away.
   lost: Int where it >= 0 = 0,
 }
+
+pub Tube is Json { setting as "preset" }
 
 // `parents[i]` is the position of the tube that `tubes[i]` is made from. The stock's is its own.
 pub type Family { pub readonly tubes: List<Tube>, pub readonly parents: List<Size> }
@@ -132,19 +134,6 @@ pub fn Family.parent_of(self, at: Size) -> read Tube { @tubes[@parents[at]] }
 // What a ticked tube has taken out of the parent that it has now.
 pub fn Tube.taken_from_parent(self) -> Int {
   if @made is some(record) and not record.is_from_old_parent { record.mix.transfer } else { 0 }
-}
-
-// A tube that was added with a Transfer only leaves its series when "Make at least" is cleared.
-pub fn Tube.is_in_series(self) -> Bool { @preset is not none and @at_least > 0 }
-
-// What its series has it mixed from, if that still gives its least volume at its concentration.
-pub fn Tube.preset_mix(self, source: Concentration) -> Mix? {
-  preset = try @preset
-  if (preset.make, preset.concentration, preset.source) != (@at_least, @concentration, source) {
-    return none
-  }
-
-  preset.mix
 }
 
 // The positions of the tubes that are made straight from this one.

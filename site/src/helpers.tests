@@ -116,7 +116,7 @@ pub fn ann_and_bo() -> Plan {
 }
 
 // Dye at 1 mM, and a series named Std that has a Transfer.
-pub fn even_series(
+pub fn std_series(
   count: Int,
   own_use: Str,
   factor: Str,
@@ -127,7 +127,7 @@ pub fn even_series(
   series =
     requests.read_series(requests.read_request("Std", first, own_use, :molar), factor, "{count}")
   setting = requests.read_setting(transfer, factor)
-  Plan { ..plan, family: requests.add_even_series(plan, 0, series, setting) }
+  Plan { ..plan, family: requests.add_series_with_setting(plan, 0, series, setting) }
 }
 
 // Generated tests describe a tube like this, since few lists of random tubes are an outline.
@@ -275,5 +275,5 @@ pub fn disturb(plan: Plan, edit rng: random.Rng) -> Plan {
 // Dye at 1 mM, and a series named Std that has a Transfer.
 pub fn draw_series(edit rng: random.Rng) -> Plan {
   (factor, transfer) = [("2", "200"), ("3", "150"), ("10", "40"), ("1.5", "500")][rng.below(4)]
-  even_series(2 + rng.below(5), "150", factor, transfer) catch _ { panic("each holds enough") }
+  std_series(2 + rng.below(5), "150", factor, transfer) catch _ { panic("each holds enough") }
 }

@@ -4,7 +4,7 @@ import ./edits
 import ./family { Family, Refusal, Tube, max_tubes, stock }
 import ./harm { is_harmless, respects_stock }
 import ./plan { Plan }
-import ./presets
+import ./setting { SeriesSetting, is_in_series }
 import ./remedies
 import ./rounding
 import ./units { Concentration, Scale, Unreadable, Volume, volume_text }
@@ -36,7 +36,7 @@ pub fn add_under(family: Family, parent: Size, request: Request) -> Family {
 spec fn leaves_series_alone(before: [Step], after: [Step]) -> Bool {
   every i in 1..before.size {
     was = before[i]
-    was.tube.preset is none or was.tube.at_least == 0 or any now in after {
+    was.tube.setting is none or was.tube.at_least == 0 or any now in after {
       now.tube.id == was.tube.id
         and now.recipe.make == was.recipe.make
         and now.recipe.mix == was.recipe.mix
@@ -82,11 +82,11 @@ pub fn add_anywhere(plan: Plan, request: Request) -> Family {
 fn keeps_series(plan: Plan, family: Family, before: [Step]) -> Bool {
   claim result == leaves_series_alone(before, worksheet.steps_for(Plan { ..plan, family }))
 
-  if not before.any(it => it.tube.is_in_series()) { return true }
+  if not before.any(it => is_in_series(it.tube)) { return true }
 
   after = worksheet.steps_for(Plan { ..plan, family })
   for was in before[1..] {
-    if not was.tube.is_in_series() { continue }
+    if not is_in_series(was.tube) { continue }
     now = after[family.position_of(was.tube.id) else return false].recipe
     if now.make != was.recipe.make or now.mix != was.recipe.mix { return false }
   }
@@ -189,10 +189,7 @@ pub fn add_series(family: Family, parent: Size, series: [Request]) -> Family {
   grown
 }
 
-// The volume that's carried down a series, and what each of its tubes makes.
-pub data Setting { transfer: Volume, make: Volume } where 0 < transfer <= make
-
-pub fn read_setting(transfer_text: Str, factor: Str) -> Setting {
+pub fn read_setting(transfer_text: Str, factor: Str) -> SeriesSetting {
   transfer = units.read_volume(transfer_text)
   if transfer == 0 {
     fail Unreadable { reason: "The Transfer has to be more than zero." }
@@ -205,12 +202,12 @@ pub fn read_setting(transfer_text: Str, factor: Str) -> Setting {
 
   make = Volume.of((F64(transfer) * read_factor(factor)).round().to_int_clamped())
     else fail Unreadable { reason: "That Transfer would make tubes of over 10 L." }
-  Setting { transfer, make }
+  SeriesSetting { transfer, make }
 }
 
 // Each of the `count` tubes from `first` on makes the same volume. Each after the first takes just
 // the transfer, and they all have the same diluent.
-spec fn has_one_setting(steps: [Step], first: Int, count: Int, setting: Setting) -> Bool {
+spec fn has_one_setting(steps: [Step], first: Int, count: Int, setting: SeriesSetting) -> Bool {
   first >= 0
     and first + count <= steps.size
     and (every i in first..first + count { steps[i].recipe.make == setting.make })
@@ -221,7 +218,12 @@ spec fn has_one_setting(steps: [Step], first: Int, count: Int, setting: Setting)
 }
 
 // Adds a series that one pipette setting carries all the way down, or refuses it.
-pub fn add_even_series(plan: Plan, parent: Size, series: [Request], setting: Setting) -> Family {
+pub fn add_series_with_setting(
+  plan: Plan,
+  parent: Size,
+  series: [Request],
+  setting: SeriesSetting,
+) -> Family {
   claim if succeeds {
     has_one_setting(
       worksheet.steps_for(Plan { ..plan, family: result }),
@@ -237,29 +239,28 @@ pub fn add_even_series(plan: Plan, parent: Size, series: [Request], setting: Set
   var tubes = copy plain.tubes
   for at in first..end {
     invariant every i in first + 1..at {
-      tubes[i].preset is some(it)
+      tubes[i].setting is some(it)
         and it.mix.transfer == setting.transfer
         and it.mix.diluent == rounding.dial_up(setting.make - setting.transfer)
     }
 
     (concentration, source) = (tubes[at].concentration, plain.parent_of(at).concentration)
-    preset = if at == first {
-      presets.for_first_tube(setting.make, concentration, source)
+    stored = if at == first {
+      setting.for_first_tube(concentration, source)
     } else {
-      presets.for_later_tube(setting.transfer, setting.make, concentration, source)
-        else fail Unreadable {
-          reason: "Tube {at - first + 1} would be too weak for this page to label to within 1%.",
-        }
+      setting.for_later_tube(concentration, source) else fail Unreadable {
+        reason: "Tube {at - first + 1} would be too weak for this page to label to within 1%.",
+      }
     }
 
-    tubes[at] = Tube { ..tubes[at], at_least: setting.make, preset }
+    tubes[at] = Tube { ..tubes[at], at_least: setting.make, setting: stored }
   }
 
   // A tube that needs more than the setting makes would grow, and take a larger transfer.
   family = Family.of(tubes)
   steps = worksheet.steps_for(Plan { ..plan, family })
   if steps[first..end].any(
-    it => it.recipe.make != setting.make or it.recipe.mix != it.tube.preset?.mix
+    it => it.recipe.make != setting.make or it.recipe.mix != it.tube.setting?.mix
   ) {
     fail Unreadable {
       reason: "Tubes of {volume_text(setting.make)} are too small for the Volume of each, the Transfer and the unusable remainder. Use a larger Transfer.",

@@ -1,7 +1,7 @@
 import random
 import ./helpers {
-  disturb, draw_series, draw_started_plan, even_series, molar, plan_from, sketch, volume,
-  volumes_of, with_edit, with_need,
+  disturb, draw_series, draw_started_plan, std_series, molar, plan_from, sketch, volume, volumes_of,
+  with_edit, with_need,
 }
 
 fn series_of(first: Str, factor: Str, count: Str) -> List<Text> {
@@ -61,7 +61,7 @@ fn refusal_of(
   transfer: Str,
   first: Str = "100 uM",
 ) -> Text? {
-  _ = even_series(count, own_use, factor, transfer, first: first) catch Unreadable(it) {
+  _ = std_series(count, own_use, factor, transfer, first: first) catch Unreadable(it) {
     return it.reason
   }
 
@@ -69,21 +69,21 @@ fn refusal_of(
 }
 
 test "one Transfer goes all the way down, however long or weak the series is" {
-  expect volumes_of(even_series(199, "20", "1.1", "500"))[1..]
+  expect volumes_of(std_series(199, "20", "1.1", "500"))[1..]
     == List.filled(198, "550 µL = 50 µL + 500 µL")
-  expect volumes_of(even_series(5, "150", "2", "199.9", first: "977 fM"))[1..]
+  expect volumes_of(std_series(5, "150", "2", "199.9", first: "977 fM"))[1..]
     == List.filled(4, "399.8 µL = 199.9 µL + 199.9 µL")
-  expect volumes_of(even_series(9, "150", "3.1623", "200"))[1..]
+  expect volumes_of(std_series(9, "150", "3.1623", "200"))[1..]
     == List.filled(8, "632.46 µL = 433 µL + 200 µL")
 }
 
 test "a first tube that's as strong as its parent gets no diluent" {
-  expect volumes_of(even_series(2, "", "2", "200", first: "1 mM"))
+  expect volumes_of(std_series(2, "", "2", "200", first: "1 mM"))
     == ["400 µL = 0 µL + 400 µL", "400 µL = 200 µL + 200 µL"]
 }
 
 test "a Transfer may make tubes of 10 L, and no more" {
-  expect volumes_of(even_series(2, "150", "2", "5 L"))[1] == "10 L = 5 L + 5 L"
+  expect volumes_of(std_series(2, "150", "2", "5 L"))[1] == "10 L = 5 L + 5 L"
   for (factor, transfer) in [("2", "5.01 L"), ("1000000", "10 L")] {
     expect refusal_of(2, "150", factor, transfer) == "That Transfer would make tubes of over 10 L."
   }
@@ -91,7 +91,7 @@ test "a Transfer may make tubes of 10 L, and no more" {
 
 test "a Transfer is refused just if a tube wouldn't hold enough" {
   // Each tube passes on 125 µL, and keeps 20.
-  expect volumes_of(even_series(3, "230", "3", "125"))[1..]
+  expect volumes_of(std_series(3, "230", "3", "125"))[1..]
     == List.filled(2, "375 µL = 250 µL + 125 µL")
   for count in [2, 3] {
     expect refusal_of(count, "230.001", "3", "125")
@@ -119,7 +119,12 @@ test "a series has one setting, wherever it's added and whatever the lab has" (s
   request = Request { name: "Std", concentration: molar("70 uM"), own_use: rng.below(make) }
 
   setting = read_setting(volume_text(transfer), factor)
-  family = add_even_series(plan, parent, read_series(request, factor, "{count}"), setting) catch _ {
+  family = add_series_with_setting(
+    plan,
+    parent,
+    read_series(request, factor, "{count}"),
+    setting,
+  ) catch _ {
     expect plan.kit.vessels.any(it => request.own_use + transfer + it.remainder > make)
     return
   }
@@ -135,7 +140,7 @@ test "a series has one setting, wherever it's added and whatever the lab has" (s
 
 test "Best parent may use a series' spare, but doesn't change its volumes" {
   // Std 1 has 30 µL to spare. Std 2 has none, and Bo would be most exact with 19.6 µL of it.
-  plan = with_need(even_series(2, "450", "2", "500"), 2, "980")
+  plan = with_need(std_series(2, "450", "2", "500"), 2, "980")
   request = read_request("Bo", "1 uM", "960", :molar)
   family = add_anywhere(plan, request)
   expect sketch(family) == "Dye .Std 1 ..Std 2 ..Bo"
@@ -149,14 +154,14 @@ test "Best parent may use a series' spare, but doesn't change its volumes" {
 
 test "Best parent may use a grown tube's spare, and may grow a tube that has left its series" {
   // Std 2 has grown to 1.1 mL, with 79 µL to spare, and Std 1 to 1.1 mL, with 80 µL.
-  plan = with_need(even_series(2, "450", "2", "500"), 2, "1001")
+  plan = with_need(std_series(2, "450", "2", "500"), 2, "1001")
   request = read_request("Bo", "1 uM", "960", :molar)
   family = add_anywhere(plan, request)
   expect sketch(family) == "Dye .Std 1 ..Std 2 ...Bo"
   expect volumes_of(Plan { ..plan, family })[..2] == volumes_of(plan)
 
   // Std 1 makes just the 970 µL that it needs, and Std 2 has nothing spare.
-  left = with_edit(with_need(even_series(2, "450", "2", "500"), 2, "980"), 1, it => it.at_least = 0)
+  left = with_edit(with_need(std_series(2, "450", "2", "500"), 2, "980"), 1, it => it.at_least = 0)
   grown = Plan { ..left, family: add_anywhere(left, request) }
   expect volumes_of(grown)[..2] == ["980 µL = 882 µL + 98 µL", "1 mL = 500 µL + 500 µL"]
 }

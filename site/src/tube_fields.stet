@@ -6,6 +6,7 @@ import ./family { Tube, stock }
 import ./plan { Plan }
 import ./store
 import ./units { Unreadable, Volume, read_name, volume_text }
+import ./wording
 import ./worksheet { Step }
 
 fn change_selected(change: fn(edit Tube) fails Unreadable) {
@@ -118,14 +119,7 @@ pub view OtherFields(at: Size, step: Step) {
       on.enter={change_selected(it => it.remainder = read_unless_blank(value))}
     />
   </div>
-  if step.tube.made is none
-      and step.tube.preset_mix(store.plan.family.parent_of(at).concentration) is not none {
-    <small class="muted series-note">
-      if step.recipe.make == step.tube.at_least {
-        "Its series set these volumes. Clear “Make at least” to make only what's needed."
-      } else {
-        "It needs more than the {volume_text(step.tube.at_least)} that its series set, so its volumes have changed."
-      }
-    </small>
+  if wording.standing_text(step, store.plan) is some(note) {
+    <small class="muted series-note">{note}</small>
   }
 }

@@ -3,6 +3,7 @@ import ./family { Family, Tube, stock }
 import ./kit { Vessel }
 import ./made { Made }
 import ./rounding
+import ./setting { applicable_mix }
 import ./units { Concentration, nanoliter }
 
 // What goes into a tube: `transfer` comes from its parent, and `diluent` makes up the rest.
@@ -91,15 +92,17 @@ pub spec fn makes_what_was_asked(recipe: Recipe, tube: Tube) -> Bool {
 
 // An unticked tube has the volumes that its series set for just as long as they're enough, unless
 // it's been given another concentration, strength of parent or least volume.
-pub spec fn keeps_its_preset(recipe: Recipe, tube: Tube, source: Int) -> Bool {
-  preset = tube.preset else return true
-  if tube.made is not none or tube.at_least != preset.make { return true }
-  if tube.concentration != preset.concentration or source != preset.source { return true }
+pub spec fn keeps_its_setting(recipe: Recipe, tube: Tube, source: Int) -> Bool {
+  setting = tube.setting else return true
+  if tube.made is not none or tube.at_least != setting.make { return true }
+  if tube.concentration != setting.concentration or source != setting.parent_concentration {
+    return true
+  }
 
-  if tube.own_use + recipe.for_children + recipe.remainder <= preset.make {
-    recipe.make == preset.make and recipe.mix == preset.mix
+  if tube.own_use + recipe.for_children + recipe.remainder <= setting.make {
+    recipe.make == setting.make and recipe.mix == setting.mix
   } else {
-    recipe.make > preset.make
+    recipe.make > setting.make
   }
 }
 
@@ -153,7 +156,7 @@ pub fn work_back(family: Family, vessels: [Vessel]) -> List<Recipe> {
   claim every i in 1..result.size { makes_what_was_asked(result[i], family.tubes[i]) }
   claim is_just_enough_stock(result[stock], family.tubes[stock])
   claim every i in 1..result.size {
-    keeps_its_preset(result[i], family.tubes[i], family.parent_of(i).concentration)
+    keeps_its_setting(result[i], family.tubes[i], family.parent_of(i).concentration)
   }
 
   claim every i in 1..result.size { fits_its_vessel(result[i], family.tubes[i], vessels) }
@@ -225,7 +228,7 @@ fn recipe_for(tube: Tube, source: Concentration, drawn: Int, vessels: [Vessel]) 
   claim is_enough_or_made(result, tube, drawn, vessels) and result.mix.transfer >= 0
   claim is_true_to_label(result.mix, tube.concentration, source)
   claim fits_its_vessel(result, tube, vessels) and passes_over_no_vessel(result, tube, vessels)
-  claim makes_what_was_asked(result, tube) and keeps_its_preset(result, tube, source)
+  claim makes_what_was_asked(result, tube) and keeps_its_setting(result, tube, source)
 
   for_children = tube.lost + drawn
   if tube.made is some(record) { return made_recipe(tube, record, for_children, vessels) }
@@ -258,7 +261,7 @@ fn volume_to_make(tube: Tube, source: Concentration, for_children: Int, remainde
   needed = tube.own_use + for_children + remainder
 
   // Rounding alone mustn't take a tube of a series from 375 µL to 380 µL.
-  if needed <= tube.at_least and tube.preset_mix(source) is not none { return tube.at_least }
+  if needed <= tube.at_least and applicable_mix(tube, source) is not none { return tube.at_least }
 
   max(tube.at_least, rounding.tidy_up(needed))
 }
@@ -266,7 +269,7 @@ fn volume_to_make(tube: Tube, source: Concentration, for_children: Int, remainde
 fn mix_in(tube: Tube, source: Concentration, make: Int) -> Mix {
   require make >= 0 and tube.concentration <= source
 
-  if make == tube.at_least and tube.preset_mix(source) is some(mix) { return mix }
+  if make == tube.at_least and applicable_mix(tube, source) is some(mix) { return mix }
   mix_for(make, tube.concentration, source)
 }
 

@@ -3,6 +3,7 @@ import ./accuracy { error_text }
 import ./family { Family, Refusal, max_tubes, stock }
 import ./kit { Kit, Measure }
 import ./plan { Plan }
+import ./setting
 import ./units { volume_text }
 import ./worksheet { Flag, Step }
 
@@ -75,14 +76,19 @@ fn shortfall_text(name: Str, step: Step) -> Text {
   "{name} is {volume_text(step.shortfall)} short."
 }
 
-// For a tube that's still to be made, if its series' pipette setting would now mix it wrong.
+// For the bench list, if the series' pipette setting would now mix the tube wrong.
 pub fn off_setting_text(step: Step, plan: Plan) -> Text? {
-  set = try step.tube.preset?.mix
-  if not step.tube.is_in_series() or step.tube.made is not none or step.recipe.mix == set {
-    return none
-  }
-
+  set = try setting.missed_mix(step.tube, step.recipe)
   "Off its series' setting of {volume_text(set.transfer)} into {volume_text(set.diluent)} of {plan.diluent}."
+}
+
+// For a tube's panel, which only mentions a setting that applies.
+pub fn standing_text(step: Step, plan: Plan) -> Text? {
+  match setting.standing_of(step.tube, plan.family.tubes[step.source].concentration, step.recipe) {
+    :as_set => "Its series set these volumes. Clear “Make at least” to make only what's needed."
+    :grown => "It needs more than the {volume_text(step.tube.at_least)} that its series set, so its volumes have changed."
+    :outside | :edited | :made => none
+  }
 }
 
 // For the bench list, where the stock has no line of its own to carry the warning.

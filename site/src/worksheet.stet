@@ -162,7 +162,7 @@ pub fn steps_for(plan: Plan) -> List<Step> {
 
   // A series keeps its pipette setting for as long as its tubes hold enough.
   claim every i in 1..result.size {
-    volumes.keeps_its_preset(result[i].recipe, family.tubes[i], family.parent_of(i).concentration)
+    volumes.keeps_its_setting(result[i].recipe, family.tubes[i], family.parent_of(i).concentration)
   }
 
   recipes = volumes.work_back(plan.family, plan.kit.vessels)
