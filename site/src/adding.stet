@@ -1,6 +1,8 @@
 // The form under the outline, for adding one tube after another.
 import icons { Icon }
 import ./attempts { problem_with }
+import ./best_parent
+import ./request_entries
 import ./requests
 import ./store
 
@@ -21,11 +23,11 @@ pub view AddForm() {
   }
 
   fn add() {
-    request = requests.read_request(@name, @concentration, @own_use, store.plan.scale)
+    request = request_entries.read_request(@name, @concentration, @own_use, store.plan.scale)
     id = store.plan.family.unused_id()
     store.commit_family(match @parent {
       some(at) => requests.add_under(store.plan.family, at, request)
-      none => requests.add_anywhere(store.plan, request)
+      none => best_parent.add_anywhere(store.plan, request)
     })
 
     store.select(id)

@@ -1,9 +1,12 @@
 // The dialogs that add several tubes at once.
 import icons { Icon }
 import ./attempts { problem_with }
+import ./best_parent
 import ./family { stock }
 import ./form_dialog { FormDialog }
+import ./request_entries
 import ./requests { Request }
+import ./series
 import ./store
 
 type Batch = list | series
@@ -26,7 +29,9 @@ view ListDialog(on.close) {
   var problem: Text? = none
 
   fn add() {
-    store.commit_family(requests.add_list(store.plan, requests.read_list(@text, store.plan.scale)))
+    store.commit_family(
+      best_parent.add_list(store.plan, request_entries.read_list(@text, store.plan.scale))
+    )
     on.close()
   }
 
@@ -63,9 +68,9 @@ view SeriesDialog(on.close) {
   var parent_id: Int = store.steps[store.selected].tube.id
   var problem: Text? = none
 
-  fn series() -> List<Request> {
-    requests.read_series(
-      requests.read_request(@name, @first, @own_use, store.plan.scale),
+  fn asked_for() -> List<Request> {
+    request_entries.read_series(
+      request_entries.read_request(@name, @first, @own_use, store.plan.scale),
       @factor,
       @count,
     )
@@ -75,20 +80,20 @@ view SeriesDialog(on.close) {
     parent = store.plan.family.position_of(@parent_id) else stock
     store.commit_family(
       if @transfer.is_blank() {
-        requests.add_series(store.plan.family, parent, series())
+        series.add_series(store.plan.family, parent, asked_for())
       } else {
-        requests.add_series_with_setting(
+        series.add_series_with_setting(
           store.plan,
           parent,
-          series(),
-          requests.read_setting(@transfer, @factor),
+          asked_for(),
+          request_entries.read_setting(@transfer, @factor),
         )
       }
     )
     on.close()
   }
 
-  live preview = series() catch _ { [] }
+  live preview = asked_for() catch _ { [] }
 
   <FormDialog
     title="Add a series"

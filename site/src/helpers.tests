@@ -7,7 +7,8 @@ import ./kit { Kit, Pipette, Vessel }
 import ./plan { Plan }
 import ./rack
 import ./remedies
-import ./requests
+import ./request_entries { read_request, read_series, read_setting }
+import ./series
 import ./units
 import ./wording
 import ./worksheet
@@ -124,10 +125,9 @@ pub fn std_series(
   first: Str = "100 uM",
 ) -> Plan {
   plan = plan_from(["Dye, 1 mM"])
-  series =
-    requests.read_series(requests.read_request("Std", first, own_use, :molar), factor, "{count}")
-  setting = requests.read_setting(transfer, factor)
-  Plan { ..plan, family: requests.add_series_with_setting(plan, 0, series, setting) }
+  tubes = read_series(read_request("Std", first, own_use, :molar), factor, "{count}")
+  setting = read_setting(transfer, factor)
+  Plan { ..plan, family: series.add_series_with_setting(plan, 0, tubes, setting) }
 }
 
 // Generated tests describe a tube like this, since few lists of random tubes are an outline.

@@ -1,5 +1,6 @@
 import ./helpers { Sprout, draw_plan, grow, ann_and_bo, plan_from, volume, with_ticks }
-import ./requests
+import ./request_entries { read_request, read_series }
+import ./series { add_series }
 import ./wording
 
 fn flags_of(plan: Plan) -> List<List<Flag>> { steps_for(plan).map(step => step.flags) }
@@ -57,8 +58,8 @@ test "rounding that goes the same way at every step builds up in full, and is fl
   var plan = plan_from(["S, 10 mM"])
   plan.kit.error_limit = 2
   for edit pipette in plan.kit.pipettes { pipette.tolerance = 0.1 }
-  series = requests.read_series(requests.read_request("A", "1 mM", "2 mL", :molar), "3.162", "12")
-  last = steps_for(Plan { ..plan, family: requests.add_series(plan.family, stock, series) })[12]
+  series = read_series(read_request("A", "1 mM", "2 mL", :molar), "3.162", "12")
+  last = steps_for(Plan { ..plan, family: add_series(plan.family, stock, series) })[12]
 
   // Nine steps put about 949 µL into 2060 and are each 0.3% weak, which leaves this 2.6% weak.
   // The pipettes add 0.7% in quadrature.
