@@ -21,27 +21,12 @@ spec fn leaves_series_alone(before: [Step], after: [Step]) -> Bool {
 
 // Makes the tube from the stock, unless it would be flagged there and another tube is better.
 pub fn add_anywhere(plan: Plan, request: Request) -> Family {
-  claim if succeeds {
-    respects_stock(
-      worksheet.steps_for(Plan { ..plan, family: add_under(plan.family, stock, request) }),
-      worksheet.steps_for(Plan { ..plan, family: result }),
-      plan.stock_on_hand,
-    )
-  }
-
-  claim if succeeds {
-    is_harmless(
-      worksheet.steps_for(Plan { ..plan, family: add_under(plan.family, stock, request) }),
-      worksheet.steps_for(Plan { ..plan, family: result }),
-    )
-  }
-
-  claim if succeeds {
-    leaves_series_alone(
-      worksheet.steps_for(Plan { ..plan, family: add_under(plan.family, stock, request) }),
-      worksheet.steps_for(Plan { ..plan, family: result }),
-    )
-  }
+  spec unmoved =
+    worksheet.steps_for(Plan { ..plan, family: add_under(plan.family, stock, request) })
+  spec chosen = worksheet.steps_for(Plan { ..plan, family: result })
+  claim if succeeds { respects_stock(unmoved, chosen, plan.stock_on_hand) }
+  claim if succeeds { is_harmless(unmoved, chosen) }
+  claim if succeeds { leaves_series_alone(unmoved, chosen) }
 
   added = Plan { ..plan, family: add_under(plan.family, stock, request) }
   steps = worksheet.steps_for(added)
