@@ -84,6 +84,8 @@ pub type Refusal =
   | stock_is_fixed
   | already_made(Tube)
   | parent_not_made(Tube)
+  | series_too_small(make: Volume)
+  | too_weak_to_label(number_in_series: Int)
 
 pub fn Family.of(take tubes: List<Tube>) -> Family {
   claim if succeeds { identical(result.tubes, old tubes) }

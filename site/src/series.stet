@@ -1,10 +1,9 @@
 // Adds a serial dilution, with or without one pipette setting.
-import ./family { Family, Tube }
+import ./family { Family, Refusal, Tube }
 import ./plan { Plan }
 import ./requests { Request, add_under }
 import ./rounding
 import ./setting { SeriesSetting }
-import ./units { Unreadable, volume_text }
 import ./worksheet { Step }
 
 // Each tube is made from the one before.
@@ -49,8 +48,18 @@ pub fn add_series_with_setting(
 
   first = plan.family.end_of_branch(parent)
   end = first + series.size
-  plain = add_series(plan.family, parent, series)
-  var tubes = copy plain.tubes
+  family = with_setting(add_series(plan.family, parent, series), first, end, setting)
+  steps = worksheet.steps_for(Plan { ..plan, family })
+  if steps[first..end].any(it => has_outgrown(it, setting)) {
+    fail Refusal.series_too_small(setting.make)
+  }
+
+  family
+}
+
+// Stores the setting in each tube from `first` up to `end`.
+fn with_setting(family: Family, first: Size, end: Size, setting: SeriesSetting) -> Family {
+  var tubes = copy family.tubes
   for at in first..end {
     invariant every i in first + 1..at {
       tubes[i].setting is some(it)
@@ -58,28 +67,21 @@ pub fn add_series_with_setting(
         and it.mix.diluent == rounding.dial_up(setting.make - setting.transfer)
     }
 
-    (concentration, source) = (tubes[at].concentration, plain.parent_of(at).concentration)
+    (tube, parent) = (family.tubes[at], family.parent_of(at))
     stored = if at == first {
-      setting.for_first_tube(concentration, source)
+      setting.for_first_tube(tube.concentration, parent.concentration)
     } else {
-      setting.for_later_tube(concentration, source) else fail Unreadable {
-        reason: "Tube {at - first + 1} would be too weak for this page to label to within 1%.",
-      }
+      setting.for_later_tube(tube.concentration, parent.concentration)
+        else fail Refusal.too_weak_to_label(at - first + 1)
     }
 
-    tubes[at] = Tube { ..tubes[at], at_least: setting.make, setting: stored }
+    tubes[at] = Tube { ..tube, at_least: setting.make, setting: stored }
   }
 
-  // A tube that needs more than the setting makes would grow, and take a larger transfer.
-  family = Family.of(tubes)
-  steps = worksheet.steps_for(Plan { ..plan, family })
-  if steps[first..end].any(
-    it => it.recipe.make != setting.make or it.recipe.mix != it.tube.setting?.mix
-  ) {
-    fail Unreadable {
-      reason: "Tubes of {volume_text(setting.make)} are too small for the Volume of each, the Transfer and the unusable remainder. Use a larger Transfer.",
-    }
-  }
+  Family.of(tubes)
+}
 
-  family
+// A tube that needs more than the setting makes would grow, and take a larger transfer.
+fn has_outgrown(step: Step, setting: SeriesSetting) -> Bool {
+  step.recipe.make != setting.make or step.recipe.mix != step.tube.setting?.mix
 }

@@ -1,7 +1,8 @@
 import random
-import ./helpers { draw_started_plan, molar, std_series, volumes_of }
+import ./helpers { draw_started_plan, molar, plan_from, std_series, volumes_of }
 import ./request_entries { read_series, read_setting }
-import ./units { volume_text }
+import ./units { Unreadable, volume_text }
+import ./wording { refusal_text }
 
 fn refusal_of(
   count: Int,
@@ -10,8 +11,11 @@ fn refusal_of(
   transfer: Str,
   first: Str = "100 uM",
 ) -> Text? {
-  _ = std_series(count, own_use, factor, transfer, first: first) catch Unreadable(it) {
-    return it.reason
+  _ = std_series(count, own_use, factor, transfer, first: first) catch problem {
+    return match problem {
+      Unreadable(it) => it.reason
+      Refusal(it) => refusal_text(it, plan_from(["Dye, 1 mM"]))
+    }
   }
 
   none
