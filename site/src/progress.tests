@@ -1,4 +1,5 @@
 // Ticking, unticking and Make again, through the page.
+import json
 import random
 import test_tabs { BrowserTab, css, open_tab }
 import ./helpers { ann_and_bo, plan_from }

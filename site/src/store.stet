@@ -4,10 +4,10 @@ import extra/undo
 import ./example
 import ./family { Family, stock }
 import ./kit { Kit }
+import ./old_tick_slot
+import ./old_ticks
 import ./plan { Plan }
-import ./progress
 import ./rack
-import ./ticks
 import ./worksheet
 
 var history = undo.History<Plan>.new(max_steps: 200)
@@ -17,7 +17,7 @@ live saved = storage.slot("plan", example.example_plan(), on.outside_change: @hi
 
 var selected_id: Int? = none
 
-pub live plan = ticks.adopt(@saved.value, progress.old_ticks)
+pub live plan = old_ticks.adopt(@saved.value, old_tick_slot.ticks)
 pub live steps = worksheet.steps_for(@plan)
 pub live is_unreadable = @saved.is_unreadable
 pub live can_undo = @history.can_undo()
@@ -36,9 +36,7 @@ pub fn select_and_reveal(id: Int) {
 
 fn go_to(next: Plan) {
   if next != @saved.value { @saved.set(next) }
-
-  // The earlier page's ticks are in the plan by now, but they're kept until that has been saved.
-  if not @saved.has_failed or rack.is_clear(next.family) { progress.drop_old_ticks() }
+  old_tick_slot.empty_if_done(next, not @saved.has_failed)
 }
 
 // Changes the plan, as one step that can be undone.

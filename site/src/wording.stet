@@ -20,8 +20,7 @@ pub fn refusal_text(refusal: Refusal, plan: Plan) -> Text {
     :stock_is_fixed => "The stock stays at the top."
     :already_made(tube) => "{tube.name} is already made."
     :parent_not_made(parent) => "Make {parent.name} first."
-    :series_too_small(make) =>
-      "Tubes of {volume_text(make)} are too small for the Volume of each, the Transfer and the unusable remainder. Use a larger Transfer."
+    :series_too_small(make) => "Tubes of {volume_text(make)} are too small for the Volume of each, the Transfer and the unusable remainder. Use a larger Transfer."
     :too_weak_to_label(number) =>
       "Tube {number} would be too weak for this page to label to within 1%."
   }

@@ -1,4 +1,5 @@
 // Takes over the ticks that an earlier version of the page saved, each as a line of numbers.
+// None of this is how a tube is ticked today, which is in rack.stet and made.stet.
 import ./family { Family, TubeId, stock }
 import ./made { Made }
 import ./plan { Plan }
@@ -16,7 +17,7 @@ pub fn adopt(plan: Plan, saved: [Text]) -> Plan {
   ticked = saved.map(tick => up_to_date(tick, steps[stock].tube.concentration))
   var tubes = plan.family.tubes
   for at in 1..steps.size {
-    if not ticked.has(tick_in(steps, steps[at])) { continue }
+    if not ticked.has(old_tick_in(steps, steps[at])) { continue }
 
     var record = Made(plan, at)
     record.is_from_old_parent = steps[at].source != stock and tubes[steps[at].source].made is none
@@ -29,16 +30,16 @@ pub fn adopt(plan: Plan, saved: [Text]) -> Plan {
 // Where a tube's dye came from. Every tube is as strong as the stock makes it, however far down.
 data Origin { parent: TubeId, stock_strength: Concentration }
 
-// The tick for one of a plan's steps.
-fn tick_in(steps: [Step], step: Step) -> Text {
-  tick_for(step, Origin {
+// The line that the earlier page would have saved on ticking one of a plan's steps.
+fn old_tick_in(steps: [Step], step: Step) -> Text {
+  old_tick_for(step, Origin {
     parent: steps[step.source].tube.id,
     stock_strength: steps[stock].tube.concentration,
   })
 }
 
-// A tick is for what was mixed, so it doesn't count if the plan asks for something else.
-fn tick_for(step: Step, origin: Origin) -> Text {
+// That page wrote down what was mixed, and only showed the tick while the plan still asked for it.
+fn old_tick_for(step: Step, origin: Origin) -> Text {
   (tube, mix) = (step.tube, step.recipe.mix)
   "{tube.id} {tube.concentration} {origin.parent} {mix.transfer} {mix.diluent} {origin.stock_strength}"
 }
@@ -48,11 +49,11 @@ fn up_to_date(tick: Str, stock_strength: Concentration) -> Text {
   if tick.split(' ').list().size == 5 { "{tick} {stock_strength}" } else { tick }
 }
 
-// Two steps share a tick if they make the same tube at the same strength, from the same parent and
-// a stock that's as strong, and with the same volumes, and only then.
+// Two steps share an old tick if they make the same tube at the same strength, from the same parent
+// and a stock that's as strong, and with the same volumes, and only then.
 pub proof fn is_for_one_mix(steps: [Step], one: Step, other_steps: [Step], other: Step) {
   require one.source < steps.size and other.source < other_steps.size
-  claim (tick_in(steps, one) == tick_in(other_steps, other))
+  claim (old_tick_in(steps, one) == old_tick_in(other_steps, other))
     == (one.tube.id == other.tube.id
       and one.tube.concentration == other.tube.concentration
       and steps[one.source].tube.id == other_steps[other.source].tube.id
@@ -68,8 +69,8 @@ pub proof fn is_for_one_mix(steps: [Step], one: Step, other_steps: [Step], other
   (route, other_route) = (led_by(parent, volumes), led_by(other_parent, other_volumes))
   (work, other_work) =
     (led_by(one.tube.concentration, route), led_by(other.tube.concentration, other_route))
-  prove tick_in(steps, one) == led_by(one.tube.id, work)
-  prove tick_in(other_steps, other) == led_by(other.tube.id, other_work)
+  prove old_tick_in(steps, one) == led_by(one.tube.id, work)
+  prove old_tick_in(other_steps, other) == led_by(other.tube.id, other_work)
 
   // The numbers match one at a time, from the left.
   splits_one_way(one.tube.id, work, other.tube.id, other_work)

@@ -34,7 +34,9 @@ fn variations(plan: Plan, at: Size) -> List<Plan> {
   found
 }
 
-test "whatever is changed once the tubes are made, one that's still ticked is true to its label" (
+// The earlier page let a plan be edited after its tubes were ticked, so the plan that an old tick
+// is read with may not be the one that was mixed.
+test "an old tick only matches a step if the tube that was mixed is true to that step's label" (
   seed: u32,
 ) {
   plan = draw_plan(seed, 8)
@@ -43,7 +45,8 @@ test "whatever is changed once the tubes are made, one that's still ticked is tr
     for next in variations(plan, edited) {
       steps = worksheet.steps_for(next)
       for step in steps[stock + 1..] {
-        at = mixed.find_where(it => tick_in(mixed, it) == tick_in(steps, step)) else continue
+        at = mixed.find_where(it => old_tick_in(mixed, it) == old_tick_in(steps, step))
+          else continue
         known = mixed[at].accuracy else continue
         if step.recipe.make == 0 { continue }  // An empty tube has no strength.
 
@@ -55,9 +58,9 @@ test "whatever is changed once the tubes are made, one that's still ticked is tr
   }
 }
 
-test "ticks that were saved for every tube are just as if each had been ticked now" (seed: u32) {
+test "old ticks for every tube are just as if each had been ticked now" (seed: u32) {
   plan = draw_plan(seed, 8)
   steps = worksheet.steps_for(plan)
-  saved = steps[stock + 1..].map(step => tick_in(steps, step))
+  saved = steps[stock + 1..].map(step => old_tick_in(steps, step))
   expect adopt(plan, saved) == with_ticks(plan, List.filled_by(8, i => i + 1))
 }
