@@ -23,11 +23,11 @@ pub fn Accuracy.likely(self) -> F64 { min(@spread.hypot(@as_listed - 1.0), @wors
 pub fn Accuracy.after(
   self,
   mix: Mix,
-  transfer: Measure,
-  diluent: Measure,
+  transfer_measure: Measure,
+  diluent_measure: Measure,
   share: F64,
 ) -> Accuracy? {
-  (dye_error, diluent_error) = (try transfer.error(), try diluent.error())
+  (dye_error, diluent_error) = (try transfer_measure.error(), try diluent_measure.error())
   (dye, rest) = (F64(mix.transfer), F64(mix.diluent))
 
   // An empty tube adds no error, and nor does a little too much of an undiluted liquid.

@@ -17,7 +17,7 @@ import ./worksheet
 
 // Nothing can be sorted or hidden, since parents have to come first and no step may be missed.
 fn column(field: Str, label: Str, numeric: Bool = false) -> data_table.Column {
-  cell_class: HtmlName? = if field is "tube" | "source" { "wrap" } else { none }
+  cell_class: HtmlName? = if field is "tube" | "parent_name" { "wrap" } else { none }
   data_table.column(field, label, sortable: false, numeric: numeric, cell_class: cell_class)
 }
 
@@ -34,17 +34,19 @@ pub view Bench() {
     column("tube", "Tube"),
     column("diluent", "First, {store.plan.diluent}"),
     column("transfer", "Then add"),
-    column("source", "From"),
+    column("parent_name", "From"),
     column("makes", "Makes", numeric: true),
     column("likely_error", "Likely error", numeric: true),
   ]
   live table = data_table.table(@lines, line => "{line.number}", @columns, one_page)
-  live source = store.steps[stock]
+  live stock_step = store.steps[stock]
 
   <div class="bench stack">
     <header class="page-head">
       <hgroup>
-        <h2>"{@source.tube.name}, {store.plan.strength_text(@source.tube.concentration)}"</h2>
+        <h2>
+          "{@stock_step.tube.name}, {store.plan.strength_text(@stock_step.tube.concentration)}"
+        </h2>
         <p>"Work from the top, and mix each tube before you draw from it."</p>
       </hgroup>
       <button
@@ -56,8 +58,8 @@ pub view Bench() {
       <button class="primary" on.click={Window.print()}><Icon name={icons.printer}/>"Print"</button>
     </header>
     <Supplies/>
-    if @source.flags.has(:stock_short) {
-      <p class="alert danger">{wording.shortage_text(@source, store.plan)}</p>
+    if @stock_step.flags.has(:stock_short) {
+      <p class="alert danger">{wording.shortage_text(@stock_step, store.plan)}</p>
     }
     <data_table.Table
       table={@table}
@@ -125,8 +127,8 @@ view Cell(line: Line, field: Str) {
     </div>
     "diluent" => <Figure main={line.diluent} note={line.diluent_tool}/>
     "transfer" => <Figure main={line.transfer} note={line.transfer_tool}/>
-    "source" => <div class="labeled">
-      <Swatch family={store.plan.family} at={line.source_number}/>{line.source}
+    "parent_name" => <div class="labeled">
+      <Swatch family={store.plan.family} at={line.parent_number}/>{line.parent_name}
     </div>
     "makes" => <div>
       <div class="amount">{line.makes}</div>

@@ -83,7 +83,7 @@ test "the download has the same steps, and no name can run as a formula" {
   ]
 }
 
-test "the download has every warning, and each step's source" {
+test "the download has every warning, and each step's parent" {
   rows = downloaded(open_plan(troubled_plan()))
   expect rows.map(row => row.under("From step")) == ["", "0", "0", "2", "0", "4"]
   expect rows.map(row => row.under("Warnings"))

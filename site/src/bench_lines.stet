@@ -16,9 +16,9 @@ pub data Line {
   diluent_tool: Text,
   transfer: Text,
   transfer_tool: Text,
-  source_number: Size,
-  source: Text,
-  source_concentration: Text,
+  parent_number: Size,
+  parent_name: Text,
+  parent_concentration: Text,
   makes: Text,
   likely_error: Text,
   worst_error: Text,
@@ -33,14 +33,14 @@ spec fn describes(line: Line, step: Step, parent: Step, plan: Plan) -> Bool {
   line.tube == step.tube.name
     and line.concentration == units.concentration_text(step.tube.concentration, plan.scale)
     and line.vessel == (step.recipe.vessel?.name else "")
-    and line.source == parent.tube.name
-    and line.source_concentration == units.concentration_text(parent.tube.concentration, plan.scale)
+    and line.parent_name == parent.tube.name
+    and line.parent_concentration == units.concentration_text(parent.tube.concentration, plan.scale)
     and line.diluent_name == plan.diluent
     and line.transfer == volume_text(step.recipe.mix.transfer)
     and line.diluent == volume_text(step.recipe.mix.diluent)
     and line.makes == volume_text(step.recipe.make)
-    and line.transfer_tool == wording.tool_text(step.transfer)
-    and line.diluent_tool == wording.tool_text(step.diluent)
+    and line.transfer_tool == wording.tool_text(step.transfer_measure)
+    and line.diluent_tool == wording.tool_text(step.diluent_measure)
     and line.likely_error == wording.likely_text(step)
     and line.worst_error == wording.worst_text(step)
     and line.is_made == (step.tube.made is not none)
@@ -78,11 +78,11 @@ pub fn lines_for(plan: Plan, steps: [Step]) -> List<Line> {
   require steps.size >= 1
   claim result.size == steps.size - 1
   claim every i, line in result {
-    line.number == i + 1 and line.source_number == steps[i + 1].source
+    line.number == i + 1 and line.parent_number == steps[i + 1].parent_at
   }
 
   claim every line in result {
-    describes(line, steps[line.number], steps[line.source_number], plan)
+    describes(line, steps[line.number], steps[line.parent_number], plan)
   }
 
   claim every line in result { warns_of_all(line.warnings, steps[line.number], plan) }
@@ -91,8 +91,8 @@ pub fn lines_for(plan: Plan, steps: [Step]) -> List<Line> {
 }
 
 fn line_for(plan: Plan, steps: [Step], number: Size) -> Line {
-  claim result.number == number and result.source_number == steps[number].source
-  claim describes(result, steps[number], steps[result.source_number], plan)
+  claim result.number == number and result.parent_number == steps[number].parent_at
+  claim describes(result, steps[number], steps[result.parent_number], plan)
   claim warns_of_all(result.warnings, steps[number], plan)
 
   step = steps[number]
@@ -103,12 +103,12 @@ fn line_for(plan: Plan, steps: [Step], number: Size) -> Line {
     vessel: step.recipe.vessel?.name else "",
     diluent_name: plan.diluent,
     diluent: volume_text(step.recipe.mix.diluent),
-    diluent_tool: wording.tool_text(step.diluent),
+    diluent_tool: wording.tool_text(step.diluent_measure),
     transfer: volume_text(step.recipe.mix.transfer),
-    transfer_tool: wording.tool_text(step.transfer),
-    source_number: step.source,
-    source: steps[step.source].tube.name,
-    source_concentration: plan.strength_text(steps[step.source].tube.concentration),
+    transfer_tool: wording.tool_text(step.transfer_measure),
+    parent_number: step.parent_at,
+    parent_name: steps[step.parent_at].tube.name,
+    parent_concentration: plan.strength_text(steps[step.parent_at].tube.concentration),
     makes: volume_text(step.recipe.make),
     likely_error: wording.likely_text(step),
     worst_error: wording.worst_text(step),

@@ -100,19 +100,19 @@ pub view Contents(at: Size, step: Step) {
     </div>
   </section>
   if at != stock {
-    <Mixing step={step} parent={store.steps[step.source].tube.name}/>
+    <Mixing step={step} parent={store.steps[step.parent_at].tube.name}/>
   }
 }
 
 view Mixing(step: Step, parent: Str) {
   <dl class="mixing">
     <div>
-      <dt>{parent} <small>{wording.tool_text(step.transfer)}</small></dt>
+      <dt>{parent} <small>{wording.tool_text(step.transfer_measure)}</small></dt>
       <dd>{volume_text(step.recipe.mix.transfer)}</dd>
     </div>
     if step.recipe.mix.diluent > 0 {
       <div>
-        <dt>{store.plan.diluent} <small>{wording.tool_text(step.diluent)}</small></dt>
+        <dt>{store.plan.diluent} <small>{wording.tool_text(step.diluent_measure)}</small></dt>
         <dd>{volume_text(step.recipe.mix.diluent)}</dd>
       </div>
     }

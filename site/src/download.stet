@@ -28,9 +28,9 @@ spec fn has_whole_line(row: [Text], line: Line) -> Bool {
     and cell(row, "Diluent with") == line.diluent_tool
     and cell(row, "Transfer") == line.transfer
     and cell(row, "Transfer with") == line.transfer_tool
-    and cell(row, "From step") == "{line.source_number}"
-    and cell(row, "From") == line.source
-    and cell(row, "From concentration") == line.source_concentration
+    and cell(row, "From step") == "{line.parent_number}"
+    and cell(row, "From") == line.parent_name
+    and cell(row, "From concentration") == line.parent_concentration
     and cell(row, "Makes") == line.makes
     and cell(row, "Likely error") == line.likely_error
     and cell(row, "Worst error") == line.worst_error
@@ -117,9 +117,9 @@ fn row_for(line: Line) -> List<Text> {
     line.diluent_tool,
     line.transfer,
     line.transfer_tool,
-    "{line.source_number}",
-    line.source,
-    line.source_concentration,
+    "{line.parent_number}",
+    line.parent_name,
+    line.parent_concentration,
     line.makes,
     line.likely_error,
     line.worst_error,
@@ -128,8 +128,9 @@ fn row_for(line: Line) -> List<Text> {
   ]
 }
 
-fn shortage_row(plan: Plan, source: Step) -> List<Text> {
-  start: List<Text> = ["{stock}", source.tube.name, plan.strength_text(source.tube.concentration)]
-  end: List<Text> = [wording.shortage_text(source, plan), ""]
+fn shortage_row(plan: Plan, stock_step: Step) -> List<Text> {
+  tube = stock_step.tube
+  start: List<Text> = ["{stock}", tube.name, plan.strength_text(tube.concentration)]
+  end: List<Text> = [wording.shortage_text(stock_step, plan), ""]
   start + List.filled(headings.size - start.size - end.size, "") + end
 }

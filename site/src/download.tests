@@ -75,9 +75,9 @@ test "whoever follows the download is warned of all that goes wrong" (seed: u32)
     }
 
     expect row.under("Step") == "{held.size}" and row.under("Tube") == tubes[held.size].name
-    source = row.under("From step").to_int() else -1
-    expect 0 <= source < held.size and row.under("From") == tubes[source].name
-    expect molar(row.under("From concentration")) == strengths[source]
+    parent_at = row.under("From step").to_int() else -1
+    expect 0 <= parent_at < held.size and row.under("From") == tubes[parent_at].name
+    expect molar(row.under("From concentration")) == strengths[parent_at]
     expect row.under("Diluent name") == diluent_name
 
     (transfer, diluent) = (volume(row.under("Transfer")), volume(row.under("Diluent")))
@@ -89,9 +89,9 @@ test "whoever follows the download is warned of all that goes wrong" (seed: u32)
     }
 
     label = molar(row.under("Concentration"))
-    mixed = F64(strengths[source]) * F64(transfer) / F64(transfer + diluent)
+    mixed = F64(strengths[parent_at]) * F64(transfer) / F64(transfer + diluent)
     if transfer >= units.nanoliter { expect (mixed / F64(label) - 1.0).abs() <= 0.01 }
-    held[source] -= transfer
+    held[parent_at] -= transfer
     held.push(transfer + diluent)
     strengths.push(label)
   }

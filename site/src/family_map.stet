@@ -38,7 +38,7 @@ pub view FamilyMap() {
           <Edge
             at={at}
             step={step}
-            from={@spots[step.source]}
+            from={@spots[step.parent_at]}
             to={@spots[at]}
             is_lit={@lit.has(at)}
           />

@@ -107,10 +107,10 @@ fn Lab.expect_agreement(self, plan: Plan) {
     if i == stock {
       left.push(step.recipe.make + @glasses[0].left - kept)
     } else if step.tube.made is none {
-      left[step.source] -= step.recipe.mix.transfer
+      left[step.parent_at] -= step.recipe.mix.transfer
       left.push(step.recipe.make - kept)
       expect step.flags.has(:parent_runs_out)
-        == (steps[step.source].tube.made is not none and left[step.source] < 0)
+        == (steps[step.parent_at].tube.made is not none and left[step.parent_at] < 0)
     } else {
       glass = @glass_of(family, i)
       (was, now) = (glass.step.recipe, step.recipe)
@@ -125,7 +125,7 @@ fn Lab.expect_agreement(self, plan: Plan) {
   for i, step in steps {
     expect step.spare() == left[i] and step.flags.has(:runs_short) == (left[i] < 0)
     if step.flags.has(:runs_short) { expect step.shortfall == -left[i] }
-    if step.flags.has(:parent_runs_out) { expect step.shortfall == -left[step.source] }
+    if step.flags.has(:parent_runs_out) { expect step.shortfall == -left[step.parent_at] }
   }
 }
 

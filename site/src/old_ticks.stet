@@ -20,7 +20,8 @@ pub fn adopt(plan: Plan, saved: [Text]) -> Plan {
     if not ticked.has(old_tick_in(steps, steps[at])) { continue }
 
     var record = Made(plan, at)
-    record.is_from_old_parent = steps[at].source != stock and tubes[steps[at].source].made is none
+    record.is_from_old_parent =
+      steps[at].parent_at != stock and tubes[steps[at].parent_at].made is none
     tubes[at].made = record
   }
 
@@ -33,7 +34,7 @@ data Origin { parent: TubeId, stock_strength: Concentration }
 // The line that the earlier page would have saved on ticking one of a plan's steps.
 fn old_tick_in(steps: [Step], step: Step) -> Text {
   old_tick_for(step, Origin {
-    parent: steps[step.source].tube.id,
+    parent: steps[step.parent_at].tube.id,
     stock_strength: steps[stock].tube.concentration,
   })
 }
@@ -52,16 +53,16 @@ fn up_to_date(tick: Str, stock_strength: Concentration) -> Text {
 // Two steps share an old tick if they make the same tube at the same strength, from the same parent
 // and a stock that's as strong, and with the same volumes, and only then.
 pub proof fn is_for_one_mix(steps: [Step], one: Step, other_steps: [Step], other: Step) {
-  require one.source < steps.size and other.source < other_steps.size
+  require one.parent_at < steps.size and other.parent_at < other_steps.size
   claim (old_tick_in(steps, one) == old_tick_in(other_steps, other))
     == (one.tube.id == other.tube.id
       and one.tube.concentration == other.tube.concentration
-      and steps[one.source].tube.id == other_steps[other.source].tube.id
+      and steps[one.parent_at].tube.id == other_steps[other.parent_at].tube.id
       and steps[stock].tube.concentration == other_steps[stock].tube.concentration
       and one.recipe.mix == other.recipe.mix)
 
   (mix, other_mix) = (one.recipe.mix, other.recipe.mix)
-  (parent, other_parent) = (steps[one.source].tube.id, other_steps[other.source].tube.id)
+  (parent, other_parent) = (steps[one.parent_at].tube.id, other_steps[other.parent_at].tube.id)
   last = signed_decimal(steps[stock].tube.concentration)
   other_last = signed_decimal(other_steps[stock].tube.concentration)
   (rest, other_rest) = (led_by(mix.diluent, last), led_by(other_mix.diluent, other_last))

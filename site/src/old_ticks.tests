@@ -10,7 +10,7 @@ fn share_of_stock(steps: [Step], at: Size) -> F64 {
   if at == stock { return 1.0 }
 
   mix = steps[at].recipe.mix
-  share_of_stock(steps, steps[at].source) * F64(mix.transfer) / F64(mix.total())
+  share_of_stock(steps, steps[at].parent_at) * F64(mix.transfer) / F64(mix.total())
 }
 
 // The plans that differ from this one in a tube's strength, its volume or its parent.

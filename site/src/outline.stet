@@ -16,7 +16,7 @@ fn tree_of(steps: [Step]) -> trees.Tree {
   trees.from_records(
     steps,
     step => trees.Item { id: "{step.tube.id}", label: step.tube.name, starts_open: true },
-    step => if step.tube.depth == 0 { none } else { "{steps[step.source].tube.id}" },
+    step => if step.tube.depth == 0 { none } else { "{steps[step.parent_at].tube.id}" },
   )
 }
 

@@ -97,7 +97,7 @@ view NewPlanDialog(on.start, on.close) {
 
   fn start_empty() {
     scale = units.read_scale(@strength)
-    source = Tube {
+    stock_tube = Tube {
       id: 1,
       name: if @name.is_blank() { "Stock" } else { units.read_name(@name) },
       concentration: units.read_concentration(@strength, scale),
@@ -105,7 +105,7 @@ view NewPlanDialog(on.start, on.close) {
 
     start(Plan {
       scale,
-      family: Family.of([source]),
+      family: Family.of([stock_tube]),
       kit: store.plan.kit,
       diluent: units.read_name(@diluent),
     })

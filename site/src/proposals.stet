@@ -15,16 +15,21 @@ pub data Link { concentration: Concentration, volume: Volume }
 pub type Change =
   | new_parent(Size)
   | make_more(Volume)
-  // The first link is made from `source`, and the flagged tube from the last.
-  | intermediates(source: Size, links: List<Link>)
+  // The first link is made from the tube at `parent_at`, and the flagged tube from the last.
+  | intermediates(parent_at: Size, links: List<Link>)
 
 pub fn Change.apply(self, family: Family, at: Size) -> Family {
   match self {
     :new_parent(parent) => edits.move(family, at, parent)
     :make_more(at_least) => edits.update(family, at, Tube { ..family.tubes[at], at_least })
-    :intermediates(source, links) => {
+    :intermediates(parent_at, links) => {
       id = family.tubes[at].id
-      var next = if source == family.parents[at] { family } else { edits.move(family, at, source) }
+      var next = if parent_at == family.parents[at] {
+        family
+      } else {
+        edits.move(family, at, parent_at)
+      }
+
       for link in links {
         position = next.position_of(id) else panic("an edit keeps the tube")
         next = edits.insert_above(next, position, intermediate(next, link))
@@ -57,7 +62,7 @@ fn shortlist(guesses: [Guess]) -> List<Change> {
 
 pub fn new_parents(plan: Plan, steps: [Step], at: Size) -> List<Change> {
   step = steps[at]
-  others = sound_parents(plan, steps, at).filter(parent => parent != step.source)
+  others = sound_parents(plan, steps, at).filter(parent => parent != step.parent_at)
   shortlist(others.map(parent => {
     outcome = steps[parent].trial(step.tube.concentration, step.recipe.make, plan.kit)
     overdraws = outcome.recipe.mix.transfer > room_in(parent, steps, at)
@@ -65,14 +70,14 @@ pub fn new_parents(plan: Plan, steps: [Step], at: Size) -> List<Change> {
   }))
 }
 
-// What `source` can give toward the tube at `at`. An unticked tube grows to give whatever is asked.
+// What a parent can give toward the tube at `at`. An unticked tube grows to give whatever is asked.
 // A tube keeps its turn with its own parent, and is served last by any other.
-fn room_in(source: Size, steps: [Step], at: Size) -> Int {
-  if steps[source].tube.made is none { return Int.max_value() }
-  if source != steps[at].source { return steps[source].spare() }
+fn room_in(parent_at: Size, steps: [Step], at: Size) -> Int {
+  if steps[parent_at].tube.made is none { return Int.max_value() }
+  if parent_at != steps[at].parent_at { return steps[parent_at].spare() }
 
-  waiting = steps[at..].filter(it => it.source == source and it.tube.made is none)
-  steps[source].spare() + waiting.sum(it => it.recipe.mix.transfer)
+  waiting = steps[at..].filter(it => it.parent_at == parent_at and it.tube.made is none)
+  steps[parent_at].spare() + waiting.sum(it => it.recipe.mix.transfer)
 }
 
 // The tubes that it could be made from, and that can themselves be measured.
@@ -108,12 +113,12 @@ pub const longest_chain = 8
 // Chains of `length` intermediates that could lead to the tube.
 pub fn chains(plan: Plan, steps: [Step], at: Size, length: Int) -> List<Change> {
   var guesses = List<Guess>()
-  for source in chain_sources(plan, steps, at) {
-    (strength, room) = (steps[source].tube.concentration, room_in(source, steps, at))
+  for parent_at in chain_parents(plan, steps, at) {
+    (strength, room) = (steps[parent_at].tube.concentration, room_in(parent_at, steps, at))
     for links in chains_from(strength, length, plan.kit) {
-      outcome = try_chain(steps[source], links, steps[at], plan.kit) else continue
+      outcome = try_chain(steps[parent_at], links, steps[at], plan.kit) else continue
       overdraws = volumes.mix_for(links[0].volume, links[0].concentration, strength).transfer > room
-      guesses.push(Guess { change: :intermediates(source, links), outcome, overdraws })
+      guesses.push(Guess { change: :intermediates(parent_at, links), outcome, overdraws })
     }
   }
 
@@ -121,9 +126,9 @@ pub fn chains(plan: Plan, steps: [Step], at: Size, length: Int) -> List<Change> 
 }
 
 // A chain starts from the tube's own parent, the stock, or the tube that's nearest in strength.
-fn chain_sources(plan: Plan, steps: [Step], at: Size) -> Set<Size> {
+fn chain_parents(plan: Plan, steps: [Step], at: Size) -> Set<Size> {
   nearest = sound_parents(plan, steps, at).min_by(it => steps[it].tube.concentration) else stock
-  Set.of([steps[at].source, stock, nearest])
+  Set.of([steps[at].parent_at, stock, nearest])
 }
 
 // Every link dilutes by the same factor but the last, which can so be set to suit the tube.
@@ -160,14 +165,14 @@ fn chain(start: Concentration, dilutions: [Int], portion: Volume) -> List<Link>?
 }
 
 // Returns how `goal` would turn out, or none if the chain's end is too weak or too strong for it.
-fn try_chain(source: Step, links: [Link], goal: Step, kit: Kit) -> Step? {
+fn try_chain(parent: Step, links: [Link], goal: Step, kit: Kit) -> Step? {
   (wanted, end) = (goal.tube.concentration, links[links.size - 1].concentration)
   if end <= wanted { return none }
   if kit.measure(volumes.mix_for(goal.recipe.make, wanted, end).transfer) is not :in_range(_) {
     return none
   }
 
-  var reached = source
+  var reached = parent
   for link in links {
     reached = reached.trial(link.concentration, link.volume, kit)
   }

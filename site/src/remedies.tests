@@ -221,7 +221,7 @@ fn report_on(plan: Plan) -> Text {
     .flat_map(family => worksheet.steps_for(Plan { ..plan, family }))
     .map(step => {
       (recipe, flags) = (step.recipe, step.flags.map(it => it.name).join(","))
-      "{step.tube.id} {step.source} {recipe.make} {recipe.mix.transfer} {recipe.mix.diluent} {recipe.vessel?.name else ""} {wording.likely_text(step)} {flags}"
+      "{step.tube.id} {step.parent_at} {recipe.make} {recipe.mix.transfer} {recipe.mix.diluent} {recipe.vessel?.name else ""} {wording.likely_text(step)} {flags}"
     })
     .join("\n")
 }

@@ -83,7 +83,7 @@ test "a series has one setting, wherever it's added and whatever the lab has" (s
   }
 
   row = worksheet.steps_for(Plan { ..plan, family }).filter(it => it.tube.name.starts_with("Std"))
-  expect row.size == count and row[0].source == parent
+  expect row.size == count and row[0].parent_at == parent
   expect row.all(it => it.recipe.make == make and it.spare() >= 0)
   for step in row[1..] {
     expect step.recipe.mix.transfer == transfer

@@ -19,9 +19,9 @@ fn title_of(change: Change, plan: Plan) -> Text {
 }
 
 fn route_of(change: Change, plan: Plan) -> Text? {
-  :intermediates(source, links) = change else return none
+  :intermediates(parent_at, links) = change else return none
   stops = links.map(link => plan.strength_text(link.concentration))
-  "{plan.family.tubes[source].name} → {stops.join(" → ")}"
+  "{plan.family.tubes[parent_at].name} → {stops.join(" → ")}"
 }
 
 fn outcome_text(step: Step, plan: Plan) -> Text {

@@ -92,10 +92,11 @@ pub spec fn makes_what_was_asked(recipe: Recipe, tube: Tube) -> Bool {
 
 // An unticked tube has the volumes that its series set for just as long as they're enough, unless
 // it's been given another concentration, strength of parent or least volume.
-pub spec fn keeps_its_setting(recipe: Recipe, tube: Tube, source: Int) -> Bool {
+pub spec fn keeps_its_setting(recipe: Recipe, tube: Tube, parent_concentration: Int) -> Bool {
   setting = tube.setting else return true
   if tube.made is not none or tube.at_least != setting.make { return true }
-  if tube.concentration != setting.concentration or source != setting.parent_concentration {
+  if tube.concentration != setting.concentration
+      or parent_concentration != setting.parent_concentration {
     return true
   }
 
@@ -217,25 +218,30 @@ const empty_recipe = Recipe {
   vessel: none,
 }
 
-fn recipe_for(tube: Tube, source: Concentration, drawn: Int, vessels: [Vessel]) -> Recipe {
-  require tube.concentration <= source and drawn >= 0
+fn recipe_for(
+  tube: Tube,
+  parent_concentration: Concentration,
+  drawn: Int,
+  vessels: [Vessel],
+) -> Recipe {
+  require tube.concentration <= parent_concentration and drawn >= 0
   proved require if tube.made is some(record) {
     record.label.concentration == tube.concentration
       and record.label.at_least == tube.at_least
-      and record.label.parent_concentration == source
+      and record.label.parent_concentration == parent_concentration
   }
 
   claim is_enough_or_made(result, tube, drawn, vessels) and result.mix.transfer >= 0
-  claim is_true_to_label(result.mix, tube.concentration, source)
+  claim is_true_to_label(result.mix, tube.concentration, parent_concentration)
   claim fits_its_vessel(result, tube, vessels) and passes_over_no_vessel(result, tube, vessels)
-  claim makes_what_was_asked(result, tube) and keeps_its_setting(result, tube, source)
+  claim makes_what_was_asked(result, tube) and keeps_its_setting(result, tube, parent_concentration)
 
   for_children = tube.lost + drawn
   if tube.made is some(record) { return made_recipe(tube, record, for_children, vessels) }
 
-  (vessel, remainder) = choose_vessel(tube, source, for_children, vessels)
-  make = volume_to_make(tube, source, for_children, remainder)
-  Recipe { make, mix: mix_in(tube, source, make), for_children, remainder, vessel }
+  (vessel, remainder) = choose_vessel(tube, parent_concentration, for_children, vessels)
+  make = volume_to_make(tube, parent_concentration, for_children, remainder)
+  Recipe { make, mix: mix_in(tube, parent_concentration, make), for_children, remainder, vessel }
 }
 
 fn made_recipe(tube: Tube, record: Made, for_children: Int, vessels: [Vessel]) -> Recipe {
@@ -255,38 +261,49 @@ fn stock_recipe(tube: Tube, drawn: Int, vessels: [Vessel]) -> Recipe {
   Recipe { make, mix: Mix { transfer: make, diluent: 0 }, for_children, remainder, vessel }
 }
 
-fn volume_to_make(tube: Tube, source: Concentration, for_children: Int, remainder: Int) -> Int {
+fn volume_to_make(
+  tube: Tube,
+  parent_concentration: Concentration,
+  for_children: Int,
+  remainder: Int,
+) -> Int {
   require for_children >= 0 and remainder >= 0
 
   needed = tube.own_use + for_children + remainder
 
   // Rounding alone mustn't take a tube of a series from 375 µL to 380 µL.
-  if needed <= tube.at_least and applicable_mix(tube, source) is not none { return tube.at_least }
+  if needed <= tube.at_least and applicable_mix(tube, parent_concentration) is not none {
+    return tube.at_least
+  }
 
   max(tube.at_least, rounding.tidy_up(needed))
 }
 
-fn mix_in(tube: Tube, source: Concentration, make: Int) -> Mix {
-  require make >= 0 and tube.concentration <= source
+fn mix_in(tube: Tube, parent_concentration: Concentration, make: Int) -> Mix {
+  require make >= 0 and tube.concentration <= parent_concentration
 
-  if make == tube.at_least and applicable_mix(tube, source) is some(mix) { return mix }
-  mix_for(make, tube.concentration, source)
+  if make == tube.at_least and applicable_mix(tube, parent_concentration) is some(mix) {
+    return mix
+  }
+
+  mix_for(make, tube.concentration, parent_concentration)
 }
 
 // Returns the smallest vessel that's large enough, and what will be left in the bottom. A larger
 // vessel usually keeps more, so each is tried with its own remainder.
 fn choose_vessel(
   tube: Tube,
-  source: Concentration,
+  parent_concentration: Concentration,
   for_children: Int,
   vessels: [Vessel],
 ) -> (Vessel?, Int) {
-  require tube.concentration <= source and for_children >= 0
+  require tube.concentration <= parent_concentration and for_children >= 0
   claim result.1 >= 0 and (tube.remainder is none or tube.remainder == result.1)
   claim if result.0 is some(vessel) { result.1 == (tube.remainder else vessel.remainder) }
 
-  smallest =
-    vessels.filter(it => has_room(it, tube, source, for_children)).min_by(it => it.capacity)
+  smallest = vessels
+    .filter(it => has_room(it, tube, parent_concentration, for_children))
+    .min_by(it => it.capacity)
   if smallest is some(vessel) { return (vessel, tube.remainder else vessel.remainder) }
 
   (none, tube.remainder else most_kept(vessels))
@@ -294,21 +311,28 @@ fn choose_vessel(
 
 fn most_kept(vessels: [Vessel]) -> Int { vessels.map(it => it.remainder).max() else 0 }
 
-fn has_room(vessel: Vessel, tube: Tube, source: Concentration, for_children: Int) -> Bool {
-  require tube.concentration <= source and for_children >= 0
+fn has_room(
+  vessel: Vessel,
+  tube: Tube,
+  parent_concentration: Concentration,
+  for_children: Int,
+) -> Bool {
+  require tube.concentration <= parent_concentration and for_children >= 0
 
-  make = volume_to_make(tube, source, for_children, tube.remainder else vessel.remainder)
+  make =
+    volume_to_make(tube, parent_concentration, for_children, tube.remainder else vessel.remainder)
   if make > vessel.capacity { return false }
 
   // The mix comes to at most 0.5% more, so it only has to be worked out near the brim.
-  201 * make <= 200 * vessel.capacity or mix_in(tube, source, make).total() <= vessel.capacity
+  201 * make <= 200 * vessel.capacity
+    or mix_in(tube, parent_concentration, make).total() <= vessel.capacity
 }
 
 // Rounding to the pipettes' dials leaves a tube within 1% of the concentration on its label. That
 // can't be said of a transfer under a nanoliter, which is always flagged, so it mustn't be
 // rounded away to nothing.
-pub spec fn is_true_to_label(mix: Mix, label: Int, source: Int) -> Bool {
-  dye = mix.transfer * source
+pub spec fn is_true_to_label(mix: Mix, label: Int, parent_concentration: Int) -> Bool {
+  dye = mix.transfer * parent_concentration
   wanted = (mix.transfer + mix.diluent) * label
   mix.transfer >= 0
     and mix.diluent >= 0
@@ -316,16 +340,18 @@ pub spec fn is_true_to_label(mix: Mix, label: Int, source: Int) -> Bool {
     and (mix.transfer < nanoliter or 99 * wanted <= 100 * dye <= 101 * wanted)
 }
 
-pub fn mix_for(make: Int, wanted: Concentration, source: Concentration) -> Mix {
-  require make >= 0 and wanted <= source
+pub fn mix_for(make: Int, wanted: Concentration, parent_concentration: Concentration) -> Mix {
+  require make >= 0 and wanted <= parent_concentration
   claim result.transfer + result.diluent >= make
   claim 200 * (result.transfer + result.diluent) <= 201 * make
-  claim is_true_to_label(result, wanted, source)
-  claim if wanted == source { result.diluent == 0 }
+  claim is_true_to_label(result, wanted, parent_concentration)
+  claim if wanted == parent_concentration { result.diluent == 0 }
 
-  if wanted == source or make == 0 { return Mix { transfer: rounding.dial_up(make), diluent: 0 } }
+  if wanted == parent_concentration or make == 0 {
+    return Mix { transfer: rounding.dial_up(make), diluent: 0 }
+  }
 
-  exact = Int(i128(make) * wanted / source)
+  exact = Int(i128(make) * wanted / parent_concentration)
   transfer = max(rounding.dial_nearest(exact), 1)
   Mix { transfer, diluent: rounding.dial_up(max(make - transfer, 0)) }
 }

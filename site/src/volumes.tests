@@ -81,12 +81,12 @@ test "any mix can be set on the dials, and a tube as strong as its parent gets n
   one: Concentration,
   other: Concentration,
 ) {
-  (wanted, source) = (min(one, other), max(one, other))
-  for mix in [mix_for(make, wanted, source), mix_for(make, max(source - 1, 1), source)] {
+  (wanted, parent) = (min(one, other), max(one, other))
+  for mix in [mix_for(make, wanted, parent), mix_for(make, max(parent - 1, 1), parent)] {
     expect is_on_a_dial(mix.transfer) and is_on_a_dial(mix.diluent)
   }
 
-  expect mix_for(make, source, source).diluent == 0
+  expect mix_for(make, parent, parent).diluent == 0
 }
 
 test "a least volume with more digits than a dial is rounded up, and not topped up with diluent" {

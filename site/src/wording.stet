@@ -55,12 +55,12 @@ pub fn flag_sentence(flag: Flag, step: Step, plan: Plan) -> Text {
     :transfer_out_of_range => out_of_range(
       "The transfer of {volume_text(recipe.mix.transfer)}",
       misfit(recipe.mix.transfer, plan.kit),
-      step.transfer,
+      step.transfer_measure,
     )
     :diluent_out_of_range => out_of_range(
       "The {volume_text(recipe.mix.diluent)} of {plan.diluent}",
       misfit(recipe.mix.diluent, plan.kit),
-      step.diluent,
+      step.diluent_measure,
     )
     :no_vessel => "None of your vessels holds {volume_text(recipe.mix.total())}."
     :imprecise => {
@@ -71,7 +71,7 @@ pub fn flag_sentence(flag: Flag, step: Step, plan: Plan) -> Text {
     :stock_short =>
       "You need {volume_text(recipe.make)}, and have {volume_text(plan.stock_on_hand else 0)}."
     :runs_short => shortfall_text(step.tube.name, step)
-    :parent_runs_out => shortfall_text(plan.family.tubes[step.source].name, step)
+    :parent_runs_out => shortfall_text(plan.family.tubes[step.parent_at].name, step)
   }
 }
 
@@ -87,7 +87,11 @@ pub fn off_setting_text(step: Step, plan: Plan) -> Text? {
 
 // For a tube's panel, which only mentions a setting that applies.
 pub fn standing_text(step: Step, plan: Plan) -> Text? {
-  match setting.standing_of(step.tube, plan.family.tubes[step.source].concentration, step.recipe) {
+  match setting.standing_of(
+    step.tube,
+    plan.family.tubes[step.parent_at].concentration,
+    step.recipe,
+  ) {
     :as_set => "Its series set these volumes. Clear “Make at least” to make only what's needed."
     :grown => "It needs more than the {volume_text(step.tube.at_least)} that its series set, so its volumes have changed."
     :outside | :edited | :made => none
@@ -95,8 +99,8 @@ pub fn standing_text(step: Step, plan: Plan) -> Text? {
 }
 
 // For the bench list, where the stock has no line of its own to carry the warning.
-pub fn shortage_text(source: Step, plan: Plan) -> Text {
-  "There isn't enough stock. {flag_sentence(:stock_short, source, plan)}"
+pub fn shortage_text(stock_step: Step, plan: Plan) -> Text {
+  "There isn't enough stock. {flag_sentence(:stock_short, stock_step, plan)}"
 }
 
 table Misfit | label: Str     | reason: Str {

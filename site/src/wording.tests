@@ -12,7 +12,7 @@ test "a transfer that's between two ranges, or has no pipette at all, isn't call
   plan.kit.pipettes.retain(it => it.name != "P200")
   expect transfer_warning(plan)
     == "Transfer out of range: The transfer of 50 µL isn't in any of your pipettes' ranges. It would take 3 equal fills of the P20."
-  expect tool_text(worksheet.steps_for(plan)[1].transfer) == "3 fills of the P20"
+  expect tool_text(worksheet.steps_for(plan)[1].transfer_measure) == "3 fills of the P20"
 
   plan.kit.pipettes = []
   expect transfer_warning(plan)

@@ -19,10 +19,11 @@ pub type Flag =
 pub data Step {
   tube: Tube,
   // The position of the step that makes its parent. The stock's is its own.
-  source: Size,
+  parent_at: Size,
   recipe: Recipe,
-  transfer: Measure = :nothing,
-  diluent: Measure = :nothing,
+  // How each of the volumes in `recipe.mix` is measured.
+  transfer_measure: Measure = :nothing,
+  diluent_measure: Measure = :nothing,
   // It's none if this tube, or one that it descends from, can't be measured.
   accuracy: Accuracy?,
   flags: List<Flag>,
@@ -56,8 +57,8 @@ spec fn has_right_tool(volume: Int, measure: Measure, kit: Kit) -> Bool {
 }
 
 spec fn has_right_tools(step: Step, kit: Kit) -> Bool {
-  has_right_tool(step.recipe.mix.transfer, step.transfer, kit)
-    and has_right_tool(step.recipe.mix.diluent, step.diluent, kit)
+  has_right_tool(step.recipe.mix.transfer, step.transfer_measure, kit)
+    and has_right_tool(step.recipe.mix.diluent, step.diluent_measure, kit)
 }
 
 // An error over the limit is flagged. So is a tube whose error is unknown, unless that comes from
@@ -85,11 +86,11 @@ pub fn steps_for(plan: Plan) -> List<Step> {
   spec recipes_shown = result.map(step => step.recipe)
   claim result.size == family.tubes.size
   claim every i, step in result {
-    identical(step.tube, family.tubes[i]) and step.source == family.parents[i]
+    identical(step.tube, family.tubes[i]) and step.parent_at == family.parents[i]
   }
 
   // The bench list makes parents before children.
-  claim every i in 1..result.size { result[i].source < i }
+  claim every i in 1..result.size { result[i].parent_at < i }
 
   // A volume is flagged if it's outside every pipette's range, and a tube if it has no vessel, and
   // only then.
@@ -97,7 +98,7 @@ pub fn steps_for(plan: Plan) -> List<Step> {
   claim every i in 1..result.size { has_right_tools(result[i], plan.kit) }
   claim result[stock].accuracy is not none
   claim every i in 1..result.size {
-    owns_up_to_error(result[i], result[result[i].source], plan.kit)
+    owns_up_to_error(result[i], result[result[i].parent_at], plan.kit)
   }
 
   // No tube overflows without a warning.
@@ -156,7 +157,7 @@ pub fn steps_for(plan: Plan) -> List<Step> {
     is_true_to_label(
       result[i].recipe.mix,
       result[i].tube.concentration,
-      result[result[i].source].tube.concentration,
+      result[result[i].parent_at].tube.concentration,
     )
   }
 
@@ -176,13 +177,13 @@ pub fn steps_for(plan: Plan) -> List<Step> {
         }
     }
 
-    source = plan.family.parents[i]
+    parent_at = plan.family.parents[i]
     steps.push(
       next_step(
         plan.family.tubes[i],
         recipes[i],
-        source,
-        steps[source],
+        parent_at,
+        steps[parent_at],
         plan.kit,
         is_unserved: unserved[i],
       )
@@ -197,7 +198,7 @@ fn stock_step(plan: Plan, recipe: Recipe) -> Step {
   is_short = plan.stock_on_hand is some(on_hand) and on_hand < recipe.make
   Step {
     tube: plan.family.tubes[stock],
-    source: stock,
+    parent_at: stock,
     recipe,
     accuracy: accuracy.exact,
     flags: if is_short { [:stock_short] } else { [] },
@@ -207,27 +208,29 @@ fn stock_step(plan: Plan, recipe: Recipe) -> Step {
 fn next_step(
   tube: Tube,
   recipe: Recipe,
-  source: Size,
+  parent_at: Size,
   parent: Step,
   kit: Kit,
   is_unserved: Bool = false,
 ) -> Step {
-  claim identical(result.tube, tube) and result.recipe == recipe and result.source == source
+  claim identical(result.tube, tube) and result.recipe == recipe and result.parent_at == parent_at
   claim is_flagged_rightly(result, kit) and has_right_tools(result, kit)
   claim owns_up_to_error(result, parent, kit)
 
-  transfer = kit.measure(recipe.mix.transfer)
-  diluent = kit.measure(recipe.mix.diluent)
+  transfer_measure = kit.measure(recipe.mix.transfer)
+  diluent_measure = kit.measure(recipe.mix.diluent)
   share = F64(tube.concentration) / F64(parent.tube.concentration)
   (reached, has_vessel) = match tube.made {
     some(record) => (record.accuracy, kit.vessels.any(it => it.capacity >= recipe.mix.total()))
-    none =>
-      (parent.accuracy?.after(recipe.mix, transfer, diluent, share), recipe.vessel is not none)
+    none => (
+      parent.accuracy?.after(recipe.mix, transfer_measure, diluent_measure, share),
+      recipe.vessel is not none,
+    )
   }
 
   var flags = List<Flag>()
-  if transfer is :in_fills(_, _) | :unmeasurable { flags.push(:transfer_out_of_range) }
-  if diluent is :in_fills(_, _) | :unmeasurable { flags.push(:diluent_out_of_range) }
+  if transfer_measure is :in_fills(_, _) | :unmeasurable { flags.push(:transfer_out_of_range) }
+  if diluent_measure is :in_fills(_, _) | :unmeasurable { flags.push(:diluent_out_of_range) }
   if not has_vessel { flags.push(:no_vessel) }
   if reached is some(it) and it.likely() * 100.0 > F64(kit.error_limit) { flags.push(:imprecise) }
 
@@ -240,7 +243,16 @@ fn next_step(
     shortfall = -parent.spare()
   }
 
-  Step { tube, source, recipe, transfer, diluent, accuracy: reached, flags, shortfall }
+  Step {
+    tube,
+    parent_at,
+    recipe,
+    transfer_measure,
+    diluent_measure,
+    accuracy: reached,
+    flags,
+    shortfall,
+  }
 }
 
 pub fn Step.spare(self) -> Int { @recipe.spare(@tube) }
@@ -252,7 +264,7 @@ pub fn Step.trial(self, concentration: Concentration, volume: Int, kit: Kit) -> 
   next_step(
     Tube { ..@tube, concentration, made: none },
     Recipe { ..@recipe, mix },
-    @source,
+    @parent_at,
     self,
     kit,
   )

@@ -81,17 +81,17 @@ test "following the list never runs a tube dry, or leaves it outside its worst e
   var strengths = [F64(steps[0].tube.concentration)] + List.filled(steps.size - 1, 0.0)
   for i in 1..steps.size {
     step = steps[i]
-    held[step.source] -= step.recipe.mix.transfer
-    expect held[step.source] >= 0
+    held[step.parent_at] -= step.recipe.mix.transfer
+    expect held[step.parent_at] >= 0
     held[i] = step.recipe.mix.transfer + step.recipe.mix.diluent
 
     // Each measurement is off by some share of its pipette's tolerance.
     known = step.accuracy else continue
     dye = F64(step.recipe.mix.transfer)
-      + (step.transfer.error() else 0.0) * F64(slips[2 * i]) / 128.0
-    rest =
-      F64(step.recipe.mix.diluent) + (step.diluent.error() else 0.0) * F64(slips[2 * i + 1]) / 128.0
-    strengths[i] = strengths[step.source] * dye / (dye + rest)
+      + (step.transfer_measure.error() else 0.0) * F64(slips[2 * i]) / 128.0
+    rest = F64(step.recipe.mix.diluent)
+      + (step.diluent_measure.error() else 0.0) * F64(slips[2 * i + 1]) / 128.0
+    strengths[i] = strengths[step.parent_at] * dye / (dye + rest)
     expect (strengths[i] / F64(step.tube.concentration) - 1.0).abs() <= known.worst() + 1e-12
   }
 
@@ -103,7 +103,7 @@ fn errors_as_mixed(steps: [Step]) -> List<F64> {
   var strengths: List<F64> = [F64(steps[stock].tube.concentration)]
   for step in steps[1..] {
     mix = step.recipe.mix
-    strengths.push(strengths[step.source] * F64(mix.transfer) / F64(mix.total()))
+    strengths.push(strengths[step.parent_at] * F64(mix.transfer) / F64(mix.total()))
   }
 
   List.filled_by(steps.size, i => (strengths[i] / F64(steps[i].tube.concentration) - 1.0).abs())
@@ -145,7 +145,7 @@ test "a ticked tube keeps its vessel, volumes and error, and passes that error o
   expect after[1].recipe.vessel == before[1].recipe.vessel
     and after[1].recipe.remainder == volume("20")
   expect after[1].recipe.mix == before[1].recipe.mix and after[1].accuracy == before[1].accuracy
-  expect wording.tool_text(after[1].transfer) == "P1000" and after[1].flags == []
+  expect wording.tool_text(after[1].transfer_measure) == "P1000" and after[1].flags == []
 
   // Bo is now 21 ± 0.4 µL into 189 ± 8, which is 4.18%, on top of Ann's 1.50%.
   expect wording.likely_text(after[2]) == "±4.4%"
