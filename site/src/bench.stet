@@ -59,7 +59,7 @@ pub view Bench() {
     </header>
     <Supplies/>
     if @stock_step.flags.has(:stock_short) {
-      <p class="alert danger">{wording.shortage_text(@stock_step, store.plan)}</p>
+      <p class="alert danger">{wording.stock_short_text(@stock_step, store.plan)}</p>
     }
     <data_table.Table
       table={@table}
@@ -72,7 +72,9 @@ pub view Bench() {
       <div class="row tally">
         <progress aria-label="Tubes made" value={progress.made_count} max={@lines.size}></progress>
         <span role="status">"{progress.made_count} of {@lines.size} made"</span>
-        <button class="ghost small" on.click={store.start_batch(store.plan)}>"Clear ticks"</button>
+        <button class="ghost small" on.click={store.start_without_ticks(store.plan)}>
+          "Clear ticks"
+        </button>
       </div>
     }
     <p class="footnote">

@@ -42,7 +42,7 @@ test "a shortage of stock is on the list too, and an empty list says why it is" 
   expect tab.is_visible("Add some tubes to the plan, and their steps will be here.")
 }
 
-const shortage = "There isn't enough stock. You need 122.3 µL, and have 50 µL."
+const stock_warning = "There isn't enough stock. You need 122.3 µL, and have 50 µL."
 
 const imprecision = "The likely error is ±9.93%, and your limit is ±5%."
 
@@ -54,7 +54,7 @@ test "every warning is on the screen and on paper, even once its tube is ticked"
   tab.resize(700, 900)
   for is_printing in [false, true] {
     tab.set_printing(is_printing)
-    expect tab.is_visible(shortage)
+    expect tab.is_visible(stock_warning)
     expect tab.texts(css(".warnings")) == [anns_warnings.join(" "), imprecision, imprecision]
     for row in 1..=3 {
       warning = css("tbody tr:nth-child({row}) .warnings")
@@ -87,7 +87,7 @@ test "the download has every warning, and each step's parent" {
   rows = downloaded(open_plan(troubled_plan()))
   expect rows.map(row => row.under("From step")) == ["", "0", "0", "2", "0", "4"]
   expect rows.map(row => row.under("Warnings"))
-    == [shortage, anns_warnings.join(" "), imprecision, imprecision, "", ""]
+    == [stock_warning, anns_warnings.join(" "), imprecision, imprecision, "", ""]
 }
 
 test "a printout has every step of the largest plan, and no buttons" {

@@ -98,7 +98,7 @@ fn rows_for(plan: Plan) -> List<List<Text>> {
   steps = worksheet.steps_for(plan)
   rows = bench_lines.lines_for(plan, steps).map(row_for)
   if steps[stock].flags.has(:stock_short) {
-    [shortage_row(plan, steps[stock])] + rows
+    [stock_short_row(plan, steps[stock])] + rows
   } else {
     rows
   }
@@ -128,9 +128,9 @@ fn row_for(line: Line) -> List<Text> {
   ]
 }
 
-fn shortage_row(plan: Plan, stock_step: Step) -> List<Text> {
+fn stock_short_row(plan: Plan, stock_step: Step) -> List<Text> {
   tube = stock_step.tube
   start: List<Text> = ["{stock}", tube.name, plan.strength_text(tube.concentration)]
-  end: List<Text> = [wording.shortage_text(stock_step, plan), ""]
+  end: List<Text> = [wording.stock_short_text(stock_step, plan), ""]
   start + List.filled(headings.size - start.size - end.size, "") + end
 }

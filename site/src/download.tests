@@ -35,9 +35,9 @@ test "each step says what to dilute with, and how strong its parent is" {
   bo = "2,Bo,10 µM,1.5 mL microtube,PBS,162 µL,P200,18 µL,P20,1,Ann,100 µM,180 µL,±2.1%,±4.2%,,"
   expect as_csv(plan).lines() == [top, ann, bo]
 
-  shortage =
+  stock_row =
     `0,Fluorescein,1 mM,,,,,,,,,,,,,"There isn't enough stock. You need 120 µL, and have 100 µL.",`
-  expect as_csv(Plan { ..plan, stock_on_hand: volume("100") }).lines() == [top, shortage, ann, bo]
+  expect as_csv(Plan { ..plan, stock_on_hand: volume("100") }).lines() == [top, stock_row, ann, bo]
 }
 
 test "the Made column says which tubes are made" {

@@ -1,12 +1,12 @@
 .equipment { max-width: 68rem; margin: 0 auto }
 
-.racks {
+.kit-cards {
   display: grid;
   grid-template-columns: repeat(auto-fit, minmax(min(22rem, 100%), 1fr));
   gap: 1.25rem;
 }
 
-.racks section { margin: 0 }
+.kit-cards section { margin: 0 }
 ul { outline: none }
 li { min-height: 4.3rem; gap: 0.25rem }
 

@@ -29,7 +29,7 @@ pub view Equipment() {
         <Icon name={icons.rotate_ccw}/>"Restore the usual set"
       </button>
     </header>
-    <div class="racks">
+    <div class="kit-cards">
       <Pipettes pipettes={@bench.pipettes}/>
       <Vessels vessels={@bench.vessels}/>
     </div>
@@ -61,7 +61,7 @@ fn along(volume: Int, pipettes: [Pipette]) -> F64 {
 }
 
 view Pipettes(pipettes: [Pipette]) {
-  <Rack title="Pipettes" add_label="Add a pipette" on.add={@editing = :pipette(none)}>
+  <KitCard title="Pipettes" add_label="Add a pipette" on.add={@editing = :pipette(none)}>
     for i, pipette in pipettes key i {
       <Item
         name={pipette.name}
@@ -82,11 +82,11 @@ view Pipettes(pipettes: [Pipette]) {
     if pipettes.is_empty() {
       <li class="muted">"With no pipettes, every transfer is flagged."</li>
     }
-  </Rack>
+  </KitCard>
 }
 
 view Vessels(vessels: [Vessel]) {
-  <Rack title="Vessels" add_label="Add a vessel" on.add={@editing = :vessel(none)}>
+  <KitCard title="Vessels" add_label="Add a vessel" on.add={@editing = :vessel(none)}>
     for i, vessel in vessels key i {
       <Item
         name={vessel.name}
@@ -101,10 +101,10 @@ view Vessels(vessels: [Vessel]) {
     if vessels.is_empty() {
       <li class="muted">"With no vessels, every tube is flagged."</li>
     }
-  </Rack>
+  </KitCard>
 }
 
-view Rack(title: Str, add_label: Str, children: view(), on.add) {
+view KitCard(title: Str, add_label: Str, children: view(), on.add) {
   <section class="card">
     <header class="card-head">
       <h3>{title}</h3>

@@ -97,7 +97,7 @@ pub fn does_harm(before: [Step], after: [Step]) -> Bool {
 }
 
 // A stock that's already short can't get a new flag, so `does_harm` wouldn't see this.
-pub fn deepens_shortage(before: [Step], after: [Step]) -> Bool {
+pub fn makes_stock_shorter(before: [Step], after: [Step]) -> Bool {
   after[stock].flags.has(:stock_short) and after[stock].recipe.make > before[stock].recipe.make
 }
 

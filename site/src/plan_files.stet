@@ -17,7 +17,7 @@ import ./units
 const replacement_warning = "This replaces the plan that's open, and its ticks. Undo can bring them back until the page is reloaded."
 
 fn switch_to(plan: Plan) {
-  store.start_batch(Plan { ..plan, kit: store.plan.kit })
+  store.start_without_ticks(Plan { ..plan, kit: store.plan.kit })
   store.select(plan.family.tubes[stock].id)
 }
 

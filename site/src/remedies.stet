@@ -1,6 +1,6 @@
 // Tries each proposed change on the whole plan, and offers only those that help and do no harm.
 import ./family { Family, stock }
-import ./harm { deepens_shortage, does_harm, is_harmless, respects_stock }
+import ./harm { makes_stock_shorter, does_harm, is_harmless, respects_stock }
 import ./plan { Plan }
 import ./proposals { Change }
 import ./worksheet { Step }
@@ -85,7 +85,7 @@ fn try_change(change: Change, plan: Plan, before: [Step], at: Size) -> Remedy? {
   after = worksheet.steps_for(Plan { ..plan, family })
   outcome = after[try family.position_of(before[at].tube.id)]
   if outcome.severity() >= before[at].severity() or does_harm(before, after) { return none }
-  if deepens_shortage(before, after) { return none }
+  if makes_stock_shorter(before, after) { return none }
 
   Remedy { change, family, outcome }
 }

@@ -47,7 +47,7 @@ pub fn commit(next: Plan) {
 }
 
 // Starts on a plan with nothing made or taken, as one step that can be undone.
-pub fn start_batch(next: Plan) {
+pub fn start_without_ticks(next: Plan) {
   @history.record(@plan)
   go_to(rack.cleared(next))
 }

@@ -107,7 +107,7 @@ pub spec fn keeps_its_setting(recipe: Recipe, tube: Tube, parent_concentration: 
   }
 }
 
-// The stock to have ready is within 0.5% of what's needed, so a shortage is no false alarm.
+// The stock to have ready is within 0.5% of what's needed, so its flag is no false alarm.
 pub spec fn is_just_enough_stock(recipe: Recipe, tube: Tube) -> Bool {
   200 * recipe.make <= 201 * (tube.own_use + recipe.for_children + recipe.remainder)
 }

@@ -99,7 +99,7 @@ pub fn standing_text(step: Step, plan: Plan) -> Text? {
 }
 
 // For the bench list, where the stock has no line of its own to carry the warning.
-pub fn shortage_text(stock_step: Step, plan: Plan) -> Text {
+pub fn stock_short_text(stock_step: Step, plan: Plan) -> Text {
   "There isn't enough stock. {flag_sentence(:stock_short, stock_step, plan)}"
 }
 

@@ -3,7 +3,7 @@ import ./accuracy { Accuracy }
 import ./family { Tube, stock }
 import ./kit { Kit, Measure }
 import ./plan { Plan }
-import ./shortages { goes_without, lack_of }
+import ./shortfalls { goes_without, lack_of }
 import ./units { Concentration }
 import ./volumes { Recipe, drawn_from, is_enough_or_made, is_true_to_label }
 
@@ -167,7 +167,7 @@ pub fn steps_for(plan: Plan) -> List<Step> {
   }
 
   recipes = volumes.work_back(plan.family, plan.kit.vessels)
-  unserved = shortages.unserved(plan.family, recipes)
+  unserved = shortfalls.unserved(plan.family, recipes)
   var steps: List<Step> = [stock_step(plan, recipes[stock])]
   for i in 1..recipes.size {
     invariant every k in 1..i {

@@ -1,4 +1,5 @@
-// Who goes without, when a ticked tube needs more than it holds.
+// Who goes without, when a ticked tube needs more than it holds. The stock is never ticked, and has
+// its own flag, `stock_short`.
 import ./family { Family }
 import ./volumes { Recipe }
 
