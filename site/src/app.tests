@@ -1,6 +1,6 @@
 import test_tabs { css, open_tab }
 import ./helpers { plan_from }
-import ./page_helpers { column, open_plan }
+import ./page_helpers { add, column, open_plan, remedy }
 import ./plan { Plan }
 
 with test_tabs
@@ -9,6 +9,30 @@ test "a first visit shows the example, with two tubes to fix" {
   tab = open_tab("/")
   expect column(tab, "label").size == 9
   expect column(tab, "flag") == ["Transfer too small", "Transfer too small"]
+}
+
+test "README.md's example runs as it's shown" {
+  set_time_limit(120s)
+  tab = open_tab("/")
+  tab.click("New plan")
+  tab.type("Stock name", "Dye")
+  tab.type("Stock concentration", "1 mM")
+  tab.type("Diluted with", "PBS")
+  tab.click("Start")
+  add(tab, "Stain", "100 uM", "960")
+  add(tab, "Assay", "100 nM", "980")
+  expect tab.texts(css(".problem"))
+    == ["The transfer of 0.1 µL is too small for any of your pipettes."]
+
+  tab.click(remedy("Insert an intermediate tube"))
+  expect tab.is_visible("Ready. Every volume is within a pipette's range.")
+  tab.click("Bench list")
+  expect tab.texts(css(".supplies dd")) == ["119 µL", "2.1 mL", "±2.9%", "3 × 1.5 mL microtube"]
+  expect tab.texts(css("tbody tr")) == [
+    "1 Stain, 100 µM 1.5 mL microtube 891 µL P1000 99 µL P200 S Dye 990 µL ±1.7% at worst ±2.3%",
+    "2 Intermediate 1, 5 µM 1.5 mL microtube 190 µL P200 10 µL P20 1 Stain 200 µL ±2.6% at worst ±5.1%",
+    "3 Assay, 100 nM 1.5 mL microtube 980 µL P1000 20 µL P20 2 Intermediate 1 1 mL ±2.9% at worst ±6.9%",
+  ]
 }
 
 test "the keys undo and redo, but leave a text field its own undo" {
